@@ -1,0 +1,45 @@
+// What the publisher printed: the decks, envelopes and cards of a campaign. It never changes.
+
+pub type CardId = index of Definitions.cards
+pub type DeckId = index of Definitions.decks
+pub type EnvelopeId = index of Definitions.envelopes
+
+pub data Definitions {
+  title: Text,
+  decks: List<Deck> = [],
+  envelopes: List<Envelope> = [],
+  cards: List<Card> = [],
+}
+
+pub data Deck { name: Text, starts_shuffled: Bool }
+
+// What players read when a card is shown or an envelope is opened. The effects happen when the card
+// is drawn or the envelope is opened.
+pub data Face { lines: List<Text> = [], effects: List<Effect> = [] }
+
+pub data Envelope {
+  name: Text,
+  label: Text,      // This is on the outside, so it's no secret.
+  is_locked: Bool,  // Only an effect can open it.
+  face: Face = Face {},
+}
+
+pub data Card {
+  name: Text,
+  title: Text,
+  deck: DeckId,  // It's only ever in this deck, and in this deck's discard pile.
+  sealed: Sealed? = none,
+  face: Face = Face {},
+}
+
+// The envelope that a card starts in, and where the card goes when that's opened.
+pub data Sealed { envelope: EnvelopeId, destination: Destination }
+pub type Destination = hand | deck
+
+pub type Effect =
+  | draw(DeckId)
+  | open(EnvelopeId)
+  | discard(CardId)
+  | destroy(CardId)
+  | shuffle(DeckId)
+  | reshuffle(DeckId)  // Shuffles the deck's discard pile back in.

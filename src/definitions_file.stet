@@ -1,0 +1,208 @@
+// Reads the publisher's file, whose format is in README.md.
+import unicode
+import ./definitions {
+  Card, CardId, Deck, DeckId, Definitions, Destination, Effect, Envelope, EnvelopeId, Face, Sealed,
+}
+
+pub data Mistake { line_number: Int, problem: Problem }
+
+// No message quotes the file, since it may be a player who reads it.
+pub table Problem  | message: LogLine {
+  no_title         | "the file has to begin with: campaign TITLE"
+  unprintable      | "the line has a control character"
+  unknown_line     | "expected a deck, an envelope, a card, > TEXT or then EFFECT"
+  repeated_name    | "that name is already taken"
+  reserved_name    | "a card can't be named this"
+  stray_card       | "a card has to follow a deck or an envelope"
+  deck_card        | "in a deck, expected: card NAME: TITLE"
+  envelope_card    | "in an envelope, expected: card NAME for DECK: TITLE, or into in place of for"
+  stray_face       | "text and effects have to follow a card or an envelope"
+  unknown_effect   | "expected draw, open, discard, destroy, shuffle or reshuffle, and a name"
+  unknown_deck     | "there's no such deck"
+  unknown_envelope | "there's no such envelope"
+  unknown_card     | "there's no such card"
+}
+
+type Statement =
+  | deck(Deck)
+  | envelope(Envelope)
+  | card(CardHeading)
+  | text(Text)
+  | effect(verb: Text, name: Text)
+
+data CardHeading { name: Text, title: Text, bound_for: (Destination, Text)? = none }
+
+pub fn parse(file: Str) -> Definitions fails Mistake {
+  lines = meaningful_lines(file)
+  (title_line_number, title_line) = lines.first()
+    else fail Mistake { line_number: 1, problem: :no_title }
+  title = at_line(title_line_number, () => parse_title(title_line))
+
+  // The names come first, so that an effect can mention what's further down.
+  var reader = Reader { definitions: Definitions { title } }
+  var statements = List<(Int, Statement)>()
+  for (line_number, line) in lines[1..] {
+    statement = at_line(line_number, () => parse_statement(line))
+    at_line(line_number, () => reader.declare(statement))
+    statements.push((line_number, statement))
+  }
+
+  for (line_number, statement) in statements {
+    at_line(line_number, () => reader.define(statement))
+  }
+
+  reader.definitions
+}
+
+fn meaningful_lines(file: Str) -> List<(Int, Str)> {
+  var lines = List<(Int, Str)>()
+  for index, untrimmed in file.trim_prefix("\u{feff}").lines() {
+    line = untrimmed.trim()
+    if not line.is_empty() and not line.starts_with("#") { lines.push((index + 1, line)) }
+  }
+
+  lines
+}
+
+fn at_line<T>(line_number: Int, work: fn() -> T fails Problem) -> T {
+  work() catch problem { fail Mistake { line_number, problem } }
+}
+
+fn check_printable(line: Str) {
+  for char in line.chars {
+    if char.is_unsafe_to_print() { fail Problem.unprintable }
+  }
+}
+
+fn parse_title(line: Str) -> Text {
+  check_printable(line)
+  title = line.strip_prefix("campaign ") else fail Problem.no_title
+  title.trim()
+}
+
+fn parse_statement(line: Str) -> Statement {
+  check_printable(line)
+  if line.strip_prefix(">") is some(text) { return :text(text.trim_prefix(" ")) }
+
+  (heading, after_colon) = line.cut(':')
+  words = heading.words().list()
+  caption = after_colon?.trim() else return match words {
+    ["deck", name] => :deck(Deck { name, starts_shuffled: true })
+    ["deck", name, "in", "order"] => :deck(Deck { name, starts_shuffled: false })
+    ["then", verb, name] => :effect(verb, name)
+    ["then", ..] => fail Problem.unknown_effect
+    else => fail Problem.unknown_line
+  }
+
+  match words {
+    ["envelope", name] => :envelope(Envelope { name, label: caption, is_locked: false })
+    ["locked", "envelope", name] => :envelope(Envelope { name, label: caption, is_locked: true })
+    ["card", name] => :card(CardHeading { name, title: caption })
+    ["card", name, "for", deck] =>
+      :card(CardHeading { name, title: caption, bound_for: (:hand, deck) })
+    ["card", name, "into", deck] =>
+      :card(CardHeading { name, title: caption, bound_for: (:deck, deck) })
+    else => fail Problem.unknown_line
+  }
+}
+
+// The names of one kind of thing, numbered in the file's order.
+type Names { numbers: Map<Text, Size> = Map() }
+
+fn Names.add(edit self, name: Str) {
+  key = unicode.name_key(name)
+  if @numbers.has(key) { fail Problem.repeated_name }
+  @numbers[key] = @numbers.size
+}
+
+fn Names.number(self, name: Str, if_missing: Problem) -> Size {
+  @numbers.get(unicode.name_key(name)) else fail if_missing
+}
+
+type Section = deck(DeckId) | envelope(EnvelopeId)
+
+type Reader {
+  definitions: Definitions,
+  decks: Names = Names {},
+  envelopes: Names = Names {},
+  cards: Names = Names {},
+  section: Section? = none,  // The deck or envelope that's being read.
+  card: CardId? = none,      // The card that's being read, in that section.
+}
+
+fn Reader.declare(edit self, statement: Statement) {
+  match statement {
+    :deck(deck) => @decks.add(deck.name)
+    :envelope(envelope) => @envelopes.add(envelope.name)
+    :card(heading) if is_this(heading.name) => fail Problem.reserved_name
+    :card(heading) => @cards.add(heading.name)
+    :text(_) | :effect(_, _) => {}
+  }
+}
+
+fn Reader.define(edit self, statement: Statement) {
+  match statement {
+    :deck(deck) => {
+      (@section, @card) = (:deck(@deck_named(deck.name)), none)
+      @definitions.decks.push(deck)
+    }
+    :envelope(envelope) => {
+      (@section, @card) = (:envelope(@envelope_named(envelope.name)), none)
+      @definitions.envelopes.push(envelope)
+    }
+    :card(heading) => {
+      @card = @card_named(heading.name)
+      @definitions.cards.push(@new_card(heading))
+    }
+    :text(text) => @change_face(face => face.lines.push(text))
+    :effect(verb, name) => {
+      effect = @effect(verb, name)
+      @change_face(face => face.effects.push(effect))
+    }
+  }
+}
+
+fn Reader.new_card(self, heading: CardHeading) -> Card {
+  CardHeading { name, title, bound_for } = heading
+  match @section else fail Problem.stray_card {
+    :deck(deck) => {
+      if bound_for is not none { fail Problem.deck_card }
+      Card { name, title, deck }
+    }
+    :envelope(envelope) => {
+      (destination, deck) = bound_for else fail Problem.envelope_card
+      Card { name, title, deck: @deck_named(deck), sealed: Sealed { envelope, destination } }
+    }
+  }
+}
+
+fn Reader.change_face(edit self, change: fn(edit Face)) {
+  if @card is some(card) { return change(edit @definitions.cards[card].face) }
+  some(:envelope(envelope)) = @section else fail Problem.stray_face
+  change(edit @definitions.envelopes[envelope].face)
+}
+
+fn Reader.effect(self, verb: Str, name: Str) -> Effect {
+  match verb {
+    "draw" => :draw(@deck_named(name))
+    "open" => :open(@envelope_named(name))
+    "discard" => :discard(@card_named(name))
+    "destroy" => :destroy(@card_named(name))
+    "shuffle" => :shuffle(@deck_named(name))
+    "reshuffle" => :reshuffle(@deck_named(name))
+    else => fail Problem.unknown_effect
+  }
+}
+
+fn Reader.deck_named(self, name: Str) -> DeckId { DeckId(@decks.number(name, :unknown_deck)) }
+
+fn Reader.envelope_named(self, name: Str) -> EnvelopeId {
+  EnvelopeId(@envelopes.number(name, :unknown_envelope))
+}
+
+fn Reader.card_named(self, name: Str) -> CardId {
+  if is_this(name) { return @card else fail Problem.unknown_card }
+  CardId(@cards.number(name, :unknown_card))
+}
+
+fn is_this(name: Str) -> Bool { unicode.name_key(name) == "this" }

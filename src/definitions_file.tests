@@ -1,0 +1,59 @@
+const sample: [u8] = embed "../campaigns/lighthouse.txt"
+
+test "decks, envelopes and cards are read, and a name may be used before it's defined" {
+  file = """
+    # A comment
+    campaign A Test: Part 1
+
+    locked envelope A: Wait: not yet
+      > Dear players,
+      then reshuffle Events
+    card flare for events: Flare
+    card bell into events: Bell
+    deck events in order
+    card gull: A Gull
+      >   It watches.
+      then open a
+      then destroy this
+    """
+  (events, a) = (DeckId(0), EnvelopeId(0))
+  read = parse(file)
+  expect read.title == "A Test: Part 1"
+  expect read.decks == [Deck { name: "events", starts_shuffled: false }]
+  letter = Face { lines: ["Dear players,"], effects: [:reshuffle(events)] }
+  expect read.envelopes
+    == [Envelope { name: "A", label: "Wait: not yet", is_locked: true, face: letter }]
+  expect read.cards[0].sealed == Sealed { envelope: a, destination: :hand }
+  expect read.cards[1].sealed == Sealed { envelope: a, destination: :deck }
+  face = Face { lines: ["  It watches."], effects: [:open(a), :destroy(CardId(2))] }
+  expect read.cards[2] == Card { name: "gull", title: "A Gull", deck: events, face }
+}
+
+expect parse("\u{feff}campaign T\r\ndeck d\r\n").decks.size == 1
+expect parse("") fails Mistake { line_number: 1, problem: :no_title }
+expect parse("\ndeck d") fails Mistake { line_number: 2, problem: :no_title }
+
+test "a mistake is reported with its line" {
+  (lines, problem): (Str, Problem) = each(
+    ("deck d\ncard a: \u{1b}[2J", :unprintable),
+    ("deck d\ncard a", :unknown_line),
+    ("deck d\ndeck D", :repeated_name),
+    ("deck d\ncard This: A", :reserved_name),
+    ("\ncard a: A", :stray_card),
+    ("deck d\ncard a for d: A", :deck_card),
+    ("envelope e: E\ncard a: A", :envelope_card),
+    ("deck d\n> text", :stray_face),
+    ("envelope e: E\nthen burn e", :unknown_effect),
+    ("envelope e: E\nthen draw d", :unknown_deck),
+    ("envelope e: E\nthen open f", :unknown_envelope),
+    ("envelope e: E\nthen destroy this", :unknown_card),
+  )
+  expect parse("campaign T\n{lines}") fails Mistake { line_number: 3, problem }
+}
+
+test "a damaged file is read or refused, and never panics" (position: u16, new_byte: u8?) {
+  var file = copy sample
+  at = Int(position) % file.size
+  if new_byte is some(byte) { file[at] = byte } else { file.truncate(at) }
+  _ = parse(file.utf8_lossy()) catch _ { return }
+}
