@@ -1,0 +1,140 @@
+// Where every card lies, and what the players know about it.
+import random
+import sha256
+import ./definitions { CardId, DeckId, Definitions, EnvelopeId }
+import ./setup { PlayerId }
+
+pub type Pile =
+  | deck(DeckId)
+  | hand(PlayerId)
+  | envelope(EnvelopeId)
+  | discards(DeckId)
+  | destroyed  // The discard pile that no card leaves.
+
+pub type End = top | bottom
+
+pub data Spot {
+  pile: Pile,
+  height: Int,       // A pile's highest card is its top one.
+  is_face_up: Bool,  // The players know which card lies here, even if it's in a deck.
+}
+
+// Every shuffle of a campaign follows from these random bytes, so it's the same after a restart.
+pub type Secret = List<u8>
+
+pub type Board {
+  pub readonly spots: List<Spot>,  // Each card has one, so it can't be in two piles, or in none.
+  pub readonly seen: Set<CardId> = Set(),
+  pub readonly opened: Set<EnvelopeId> = Set(),
+  // How many times a card has been turned over or an envelope opened. A card that was seen before
+  // counts again after a shuffle, since its place in the deck is news.
+  pub readonly revelations: Int = 0,
+  next_height: Int,  // Every height is nearer to 0 than this.
+  shuffles: Int = 0,
+  secret: Secret,
+}
+  claim every method { can_follow(old self, self) }
+
+// What no run of moves can do.
+pub spec fn can_follow(before: Board, after: Board) -> Bool {
+  after.spots.size == before.spots.size
+    and keeps_destroyed(before, after)
+    and (every card in before.seen { after.seen.has(card) })
+    and after.revelations >= before.revelations
+    and (after.revelations > before.revelations or shows_nothing_new(before, after))
+}
+
+pub spec fn keeps_destroyed(before: Board, after: Board) -> Bool {
+  every i in 0..before.spots.size {
+    if before.spots[i].pile is :destroyed { after.spots[i].pile is :destroyed }
+  }
+}
+
+pub spec fn shows_nothing_new(before: Board, after: Board) -> Bool {
+  identical(after.seen, before.seen)
+    and identical(after.opened, before.opened)
+    and every i in 0..before.spots.size {
+      if after.spots[i].is_face_up { before.spots[i].is_face_up }
+    }
+}
+
+pub fn Board.new(definitions: Definitions, take secret: Secret) -> Board {
+  claim result.spots.size == definitions.cards.size
+
+  spots = List.filled_by(definitions.cards.size, i => {
+    card = definitions.cards[i]
+    pile: Pile = if card.sealed is some(sealed) {
+      :envelope(sealed.envelope)
+    } else {
+      :deck(card.deck)
+    }
+
+    Spot { pile, height: -i, is_face_up: false }
+  })
+
+  var board = Board { spots, next_height: definitions.cards.size, secret }
+  for id: DeckId, deck in definitions.decks {
+    invariant board.spots.size == definitions.cards.size
+
+    if deck.starts_shuffled { board.shuffle(id) }
+  }
+
+  board
+}
+
+pub spec fn Board.has(self, card: CardId) -> Bool { 0 <= Int(card) < @spots.size }
+
+pub fn Board.spot(self, card: CardId) -> Spot { @spots[Int(card)] }
+
+// Returns the pile's cards, from the top down.
+pub fn Board.cards_in(self, pile: Pile) -> List<CardId> {
+  claim every card in result { @has(card) and @spot(card).pile == pile }
+  claim every card: CardId {
+    result.count_of(card) == if @has(card) and @spot(card).pile == pile { 1 } else { 0 }
+  }
+
+  var cards = List<CardId>()
+  for i, spot in @spots {
+    if spot.pile == pile { cards.push(CardId(i)) }
+  }
+
+  cards.sort_by_int(card => -@spot(card).height)
+  cards
+}
+
+pub fn Board.turn_over(edit self, card: CardId) {
+  if @spot(card).is_face_up { return }
+  @spots[Int(card)].is_face_up = true
+  @seen.add(card)
+  @revelations += 1
+}
+
+pub fn Board.break_seal(edit self, envelope: EnvelopeId) {
+  @opened.add(envelope)
+  @revelations += 1
+}
+
+pub fn Board.put(edit self, card: CardId, pile: Pile, end: End = :top) {
+  proved require @spot(card).pile is not :destroyed
+
+  edit spot = @spots[Int(card)]
+  spot.pile = pile
+  spot.height = if end is :top { @next_height } else { -@next_height }
+  @next_height += 1
+}
+
+pub fn Board.shuffle(edit self, deck: DeckId) {
+  claim @revelations == old @revelations
+  claim every i in 0..@spots.size { @spots[i].pile == (old @spots)[i].pile }
+
+  var cards = @cards_in(:deck(deck))
+  seed = sha256.hmac_bytes(@secret, "shuffle {@shuffles}")
+  var generator = random.new(seed.load_le64(0))
+  generator.shuffle(edit cards)
+  @shuffles += 1
+  for depth, card in cards {
+    edit spot = @spots[Int(card)]
+    spot.height = -depth
+    spot.is_face_up = false
+  }
+}
