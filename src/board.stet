@@ -114,13 +114,28 @@ pub fn Board.break_seal(edit self, envelope: EnvelopeId) {
   @revelations += 1
 }
 
+// Moves a card in plain sight, which turns it over if it was face down.
 pub fn Board.put(edit self, card: CardId, pile: Pile, end: End = :top) {
   proved require @spot(card).pile is not :destroyed
 
-  edit spot = @spots[Int(card)]
-  spot.pile = pile
-  spot.height = if end is :top { @next_height } else { -@next_height }
+  @turn_over(card)
+  height = if end is :top { @next_height } else { -@next_height }
+  @spots[Int(card)] = Spot { pile, height, is_face_up: true }
   @next_height += 1
+}
+
+// Adds cards to a deck without showing them, and shuffles it.
+pub fn Board.shuffle_in(edit self, cards: [CardId], deck: DeckId) {
+  proved require every card in cards { @has(card) and @spot(card).pile is not :destroyed }
+  claim @revelations == old @revelations
+
+  for card in cards {
+    invariant can_follow(old self, self)
+
+    @spots[Int(card)].pile = :deck(deck)
+  }
+
+  @shuffle(deck)
 }
 
 pub fn Board.shuffle(edit self, deck: DeckId) {
