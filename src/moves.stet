@@ -1,6 +1,6 @@
 // The moves that players can make, and what each does to the board.
 import ./board { Board, End, can_follow }
-import ./definitions { CardId, DeckId, Definitions }
+import ./definitions { CardId, DeckId, Definitions, Effect, EnvelopeId }
 import ./setup { PlayerId }
 
 pub type Count = Int where it >= 1
@@ -14,6 +14,7 @@ pub type Move =
   | put_back(CardId, End)
   | shuffle(DeckId)
   | reshuffle(DeckId)
+  | open(PlayerId, EnvelopeId)
 
 // Something that the players are told. A move has one or more.
 pub type Event =
@@ -25,12 +26,45 @@ pub type Event =
   | put_back(CardId, End)
   | shuffled(DeckId)
   | reshuffled(DeckId)
+  | opened(PlayerId, EnvelopeId)
+  | found(PlayerId, CardId)     // It was in the envelope.
+  | added(DeckId, count: Size)  // These were in the envelope too, and haven't been shown.
+  | lost(CardId)                // An effect destroyed it while it was face down.
+  | ran_out(DeckId)
+  | effects_skipped(CardId)
+
+// The card that the event tells the players about.
+pub spec fn Event.card(self) -> CardId? {
+  match self {
+    :drew(_, card) | :received(_, card) | :found(_, card) | :put_back(card, _) => card
+    :peeked(card) | :discarded(card) | :destroyed(card) | :lost(card) | :effects_skipped(card) =>
+      card
+    :shuffled(_) | :reshuffled(_) | :opened(_, _) | :added(_, _) | :ran_out(_) => none
+  }
+}
+
+// The event names no card that was face down on this board, and opens no envelope.
+pub spec fn Event.is_old_news(self, board: Board) -> Bool {
+  self is not :opened(_, _)
+    and if @card() is some(card) { board.has(card) and board.spot(card).is_face_up }
+}
+
+// The moves in between kept the board's rules, and they count as a revelation if they told any
+// news.
+pub spec fn is_fair(before: Board, after: Board, events: [Event]) -> Bool {
+  can_follow(before, after)
+    and if after.revelations == before.revelations {
+      every event in events { event.is_old_news(before) }
+    }
+}
 
 pub type Refusal =
   | too_few_cards(DeckId, left: Size)
   | not_in_play(CardId)
   | destroyed(CardId)
   | already_there(CardId)
+  | already_open(EnvelopeId)
+  | locked(EnvelopeId)
 
 // A refusal leaves no trace, so it may only depend on what the players already know.
 pub fn refusal(definitions: Definitions, board: Board, move: Move) -> Refusal? {
@@ -49,37 +83,28 @@ pub fn refusal(definitions: Definitions, board: Board, move: Move) -> Refusal? {
       :deck(_) | :envelope(_) => :not_in_play(card)
       :destroyed => :destroyed(card)
     }
-    :shuffle(_) | :reshuffle(_) => none
+    :open(_, envelope) if board.opened.has(envelope) => :already_open(envelope)
+    :open(_, envelope) if definitions.envelopes[envelope].is_locked => :locked(envelope)
+    :open(_, _) | :shuffle(_) | :reshuffle(_) => none
   }
 }
 
+// Makes the move with all of its consequences, and returns what the players are to be told.
 pub fn make(definitions: Definitions, edit board: Board, move: Move) -> List<Event> fails Refusal
     uses nothing {
   claim fails == (refusal(definitions, old board, move) is not none)
   claim if fails { identical(board, old board) }
-  claim can_follow(old board, board)
+  claim if succeeds { is_fair(old board, board, result) }
 
   if refusal(definitions, board, move) is some(reason) { fail reason }
   match move {
-    :draw(player, deck, count) => {
-      cards = board.cards_in(:deck(deck))
-      var events = List<Event>()
-      for card in cards[..count] {
-        board.put(card, :hand(player))
-        events.push(:drew(player, card))
-      }
-
-      events
-    }
+    :draw(player, deck, count) => draw(definitions, edit board, player, deck, count)
+    :open(player, envelope) => resolve(definitions, edit board, player, :open(envelope))
     :peek(deck, count) => peek(edit board, deck, count)
-    :discard(card) => {
-      board.put(card, :discards(definitions.cards[card].deck))
-      [:discarded(card)]
-    }
-    :destroy(card) => {
-      board.put(card, :destroyed)
-      [:destroyed(card)]
-    }
+    :discard(card) => discard(definitions, edit board, card)
+    :destroy(card) => destroy(edit board, card)
+    :shuffle(deck) => shuffle(edit board, deck)
+    :reshuffle(deck) => reshuffle(edit board, deck)
     :give(card, player) => {
       board.put(card, :hand(player))
       [:received(player, card)]
@@ -88,28 +113,155 @@ pub fn make(definitions: Definitions, edit board: Board, move: Move) -> List<Eve
       board.put(card, :deck(definitions.cards[card].deck), end)
       [:put_back(card, end)]
     }
-    :shuffle(deck) => {
-      board.shuffle(deck)
-      [:shuffled(deck)]
-    }
-    :reshuffle(deck) => {
-      board.shuffle_in(board.cards_in(:discards(deck)), deck)
-      [:reshuffled(deck)]
-    }
   }
 }
 
+// Each card's consequences are finished before the next card is drawn.
+fn draw(
+  definitions: Definitions,
+  edit board: Board,
+  player: PlayerId,
+  deck: DeckId,
+  count: Count,
+) -> List<Event> {
+  claim is_fair(old board, board, result)
+
+  var events = List<Event>()
+  for _ in 0..count {
+    invariant is_fair(old board, board, events)
+
+    events.append(resolve(definitions, edit board, player, :draw(deck)))
+  }
+
+  events
+}
+
+// Carries out an effect and all that it sets off, depth first. This never refuses, since that would
+// tell the players about a hidden card and leave it where it was. It ends because an envelope only
+// opens once, and a card only sets off its effects once in a chain.
+fn resolve(
+  definitions: Definitions,
+  edit board: Board,
+  player: PlayerId,
+  first: Effect,
+) -> List<Event> {
+  claim is_fair(old board, board, result)
+
+  var pending: List<Effect> = [first]
+  var drawn = Set<CardId>(), events = List<Event>()
+  while pending.pop() is some(effect) {
+    invariant is_fair(old board, board, events)
+
+    match effect {
+      :draw(deck) => if board.cards_in(:deck(deck)).first() is some(card) {
+        board.put(card, :hand(player))
+        events.push(:drew(player, card))
+        effects = definitions.cards[card].face.effects
+        if not drawn.has(card) {
+          drawn.add(card)
+          pending.append(effects.reversed())
+        } else if not effects.is_empty() {
+          events.push(:effects_skipped(card))
+        }
+      } else {
+        events.push(:ran_out(deck))
+      }
+      :open(envelope) => if not board.opened.has(envelope) {
+        events.append(open(definitions, edit board, player, envelope))
+        pending.append(definitions.envelopes[envelope].face.effects.reversed())
+      }
+      :discard(card) => if board.spot(card).pile is :hand(_) {
+        events.append(discard(definitions, edit board, card))
+      }
+      :destroy(card) => if board.spot(card).pile is not :destroyed {
+        events.append(destroy(edit board, card))
+      }
+      :shuffle(deck) => events.append(shuffle(edit board, deck))
+      :reshuffle(deck) => events.append(reshuffle(edit board, deck))
+    }
+  }
+
+  events
+}
+
+fn open(
+  definitions: Definitions,
+  edit board: Board,
+  player: PlayerId,
+  envelope: EnvelopeId,
+) -> List<Event> {
+  claim can_follow(old board, board) and board.revelations > old board.revelations
+
+  board.break_seal(envelope)
+  var events: List<Event> = [:opened(player, envelope)]
+  var decks = Set<DeckId>()
+  contents = board.cards_in(:envelope(envelope))
+  for card in contents {
+    invariant can_follow(old board, board) and board.revelations > old board.revelations
+    invariant every other in contents { board.spot(other).pile is not :destroyed }
+
+    printed = definitions.cards[card]
+    if printed.sealed is some(sealed) and sealed.destination is :deck {
+      decks.add(printed.deck)
+    } else {
+      board.put(card, :hand(player))
+      events.push(:found(player, card))
+    }
+  }
+
+  for deck in decks {
+    invariant can_follow(old board, board) and board.revelations > old board.revelations
+
+    cards = board.cards_in(:envelope(envelope)).filter(card => definitions.cards[card].deck == deck)
+    board.shuffle_in(cards, deck)
+    events.push(:added(deck, cards.size))
+  }
+
+  events
+}
+
 fn peek(edit board: Board, deck: DeckId, count: Count) -> List<Event> {
-  claim can_follow(old board, board)
+  claim is_fair(old board, board, result)
 
   cards = board.cards_in(:deck(deck))
   var events = List<Event>()
   for card in cards[..count] {
-    invariant can_follow(old board, board)
+    invariant is_fair(old board, board, events)
 
     board.turn_over(card)
     events.push(:peeked(card))
   }
 
   events
+}
+
+fn discard(definitions: Definitions, edit board: Board, card: CardId) -> List<Event> {
+  proved require board.spot(card).pile is not :destroyed
+  claim is_fair(old board, board, result)
+
+  board.put(card, :discards(definitions.cards[card].deck))
+  [:discarded(card)]
+}
+
+fn destroy(edit board: Board, card: CardId) -> List<Event> {
+  proved require board.spot(card).pile is not :destroyed
+  claim is_fair(old board, board, result)
+
+  was_face_up = board.spot(card).is_face_up
+  board.put(card, :destroyed)
+  if was_face_up { [:destroyed(card)] } else { [:lost(card)] }
+}
+
+fn shuffle(edit board: Board, deck: DeckId) -> List<Event> {
+  claim is_fair(old board, board, result)
+
+  board.shuffle(deck)
+  [:shuffled(deck)]
+}
+
+fn reshuffle(edit board: Board, deck: DeckId) -> List<Event> {
+  claim is_fair(old board, board, result)
+
+  board.shuffle_in(board.cards_in(:discards(deck)), deck)
+  [:reshuffled(deck)]
 }

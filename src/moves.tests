@@ -52,3 +52,61 @@ test "impossible moves are refused" {
   move: Move = each(:give(b, ann), :discard(b), :put_back(b, :top), :destroy(b))
   expect game.make(move) fails :destroyed(_)
 }
+
+const letter = EnvelopeId(0)
+
+test "effects happen in order, and each is finished before the next" {
+  var game = Game("""
+    deck d in order
+    card a: A
+      then draw d
+      then destroy this
+    card b: B
+      then discard this
+      then discard c
+      then destroy c
+      then destroy c
+      then draw d
+    card c: C
+    """)
+  expect game.make(:draw(ann, deck, 1))
+    == [:drew(ann, a), :drew(ann, b), :discarded(b), :lost(c), :ran_out(deck), :destroyed(a)]
+  expect game.board.cards_in(:destroyed) == [a, c]
+}
+
+test "an envelope opens once, and shows only the cards that go to a hand" {
+  var game = Game("""
+    deck d in order
+    card a: A
+    envelope letter: Open me
+      then open letter
+      then discard b
+    card b for d: B
+    card c into d: C
+    """)
+  expect game.make(:open(bo, letter))
+    == [:opened(bo, letter), :found(bo, b), :added(deck, 1), :discarded(b)]
+  expect game.board.cards_in(:deck(deck)).sorted() == [a, c] and game.board.seen.keys() == [b]
+  expect game.make(:open(bo, letter)) fails :already_open(_)
+}
+
+test "only an effect opens a locked envelope, and a peek sets off no effect" {
+  var game = Game("deck d\ncard a: A\nthen open letter\nlocked envelope letter: Wait")
+  expect game.make(:open(ann, letter)) fails :locked(_)
+  expect game.make(:peek(deck, 1)) == [:peeked(a)]
+  expect game.make(:draw(ann, deck, 1)) == [:drew(ann, a), :opened(ann, letter)]
+  expect game.board.revelations == 2
+}
+
+test "a card that was destroyed in its envelope stays destroyed when that's opened" {
+  var game = Game("deck d\ncard a: A\nthen destroy b\nenvelope letter: L\ncard b into d: B")
+  expect game.make(:draw(ann, deck, 1)) == [:drew(ann, a), :lost(b)]
+  expect game.make(:open(ann, letter)) == [:opened(ann, letter)]
+  expect game.board.cards_in(:destroyed) == [b]
+}
+
+test "a card that draws itself doesn't go on forever" {
+  var game = Game("deck d\ncard a: A\nthen discard this\nthen reshuffle d\nthen draw d")
+  expect game.make(:draw(ann, deck, 1))
+    == [:drew(ann, a), :discarded(a), :reshuffled(deck), :drew(ann, a), :effects_skipped(a)]
+}
