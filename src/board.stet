@@ -33,11 +33,12 @@ pub type Board {
   shuffles: Int = 0,
   secret: Secret,
 }
-  claim every method { can_follow(old self, self) }
+  claim every method except [rewind] { can_follow(old self, self) }
 
 // What no run of moves can do.
 pub spec fn can_follow(before: Board, after: Board) -> Bool {
   after.spots.size == before.spots.size
+    and after.secret == before.secret
     and keeps_destroyed(before, after)
     and (every card in before.seen { after.seen.has(card) })
     and after.revelations >= before.revelations
@@ -152,4 +153,38 @@ pub fn Board.shuffle(edit self, deck: DeckId) {
     spot.height = -depth
     spot.is_face_up = false
   }
+}
+
+// What it takes to go back to an earlier board. It can't make anyone forget a card or reseal an
+// envelope, so it's only for a move that revealed nothing.
+pub type Rewind { changed: Map<Int, Spot>, next_height: Int, shuffles: Int }
+
+pub spec fn Rewind.leads(self, from: Board, to: Board) -> Bool {
+  to.spots.size == from.spots.size
+    and (every i in 0..from.spots.size { to.spots[i] == (@changed.get(i) else from.spots[i]) })
+    and to.next_height == @next_height
+    and to.shuffles == @shuffles
+}
+
+pub fn Board.rewind_for(self, earlier: Board) -> Rewind {
+  proved require earlier.spots.size == @spots.size
+  claim result.leads(self, earlier)
+
+  var changed = Map<Int, Spot>()
+  for i, spot in earlier.spots {
+    invariant every j in 0..@spots.size {
+      (changed.get(j) else @spots[j]) == if j < i { earlier.spots[j] } else { @spots[j] }
+    }
+
+    if spot != @spots[i] { changed[i] = spot }
+  }
+
+  Rewind { changed, next_height: earlier.next_height, shuffles: earlier.shuffles }
+}
+
+pub fn Board.rewind(edit self, rewind: Rewind) {
+  claim rewind.leads(old self, self)
+
+  @spots = List.filled_by(@spots.size, i => rewind.changed.get(i) else @spots[i])
+  (@next_height, @shuffles) = (rewind.next_height, rewind.shuffles)
 }

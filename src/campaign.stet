@@ -1,0 +1,76 @@
+// A whole campaign: its board, its history, and how much of that can be taken back.
+import ./board { Board, Rewind, Secret, keeps_destroyed }
+import ./moves { Event, Move }
+import ./setup { Setup }
+
+// A move that was made, as the players were told of it.
+pub data Turn { events: List<Event>, is_revelation: Bool }
+
+pub type Campaign {
+  pub readonly setup: Setup,
+  pub readonly board: Board,
+  pub readonly history: List<Turn> = [],
+  pub readonly rewinds: List<Rewind> = [],  // One for each of the latest turns that can be undone.
+}
+  // Undo reaches back to the last revelation, and no further.
+  claim @rewinds.size <= @history.size
+  claim every i in @history.size - @rewinds.size..@history.size { not @history[i].is_revelation }
+  claim @rewinds.size == @history.size or @history[@history.size - @rewinds.size - 1].is_revelation
+
+  claim every method { keeps_revelations(old self, self) }
+  claim every method except [undo] { keeps_destroyed(old @board, @board) }
+
+// No revelation is struck from the history, no card is forgotten and no card is added or dropped.
+pub spec fn keeps_revelations(before: Campaign, after: Campaign) -> Bool {
+  (every i, turn in before.history {
+    if turn.is_revelation { i < after.history.size and after.history[i] == turn }
+  })
+    and (every card in before.board.seen { after.board.seen.has(card) })
+    and after.board.spots.size == before.board.spots.size
+}
+
+pub type UndoRefusal = no_moves | revealed
+
+pub fn Campaign.new(take setup: Setup, take secret: Secret) -> Campaign {
+  claim result.board.spots.size == result.setup.definitions.cards.size
+
+  board = Board.new(setup.definitions, secret)
+  Campaign { setup, board }
+}
+
+pub fn Campaign.play(edit self, move: Move) fails moves.Refusal uses nothing {
+  claim if fails { identical(self, old self) }
+  claim if succeeds {
+    @history.last() is some(turn)
+      and @history == old @history + [turn]
+      and (turn.is_revelation or every event in turn.events { event.is_old_news(old @board) })
+  }
+
+  before = copy @board
+  events = moves.make(@setup.definitions, edit @board, move)
+  is_revelation = @board.revelations > before.revelations
+  @history.push(Turn { events, is_revelation })
+  if is_revelation { @rewinds.clear() } else { @rewinds.push(@board.rewind_for(before)) }
+}
+
+// Takes back the last turn, and returns it.
+pub fn Campaign.undo(edit self) -> Turn fails UndoRefusal uses nothing {
+  claim succeeds == ((old @history).last() is some(last) and not last.is_revelation)
+  claim if succeeds { @history + [result] == old @history } else { identical(self, old self) }
+
+  turn = copy @history.last() else fail UndoRefusal.no_moves
+  rewind = @rewinds.pop() else fail UndoRefusal.revealed
+  @board.rewind(rewind)
+  _ = @history.pop()
+  turn
+}
+
+// For the proof alone: undo leaves no trace of a move, not even in the shuffles to come.
+pub fn is_undone_exactly(before: Campaign, move: Move) -> ProofOnly<Bool> {
+  claim result
+
+  var campaign = copy before
+  campaign.play(move) catch _ { return proof_only(true) }
+  _ = campaign.undo() catch _ { return proof_only(true) }
+  proof_only(identical(campaign, before))
+}
