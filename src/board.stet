@@ -1,4 +1,5 @@
 // Where every card lies, and what the players know about it.
+import bytes { Bytes }
 import random
 import sha256
 import ./definitions { CardId, DeckId, Definitions, EnvelopeId }
@@ -34,6 +35,8 @@ pub type Board {
   secret: Secret,
 }
   claim every method except [rewind] { can_follow(old self, self) }
+
+pub Board is Bytes
 
 // What no run of moves can do.
 pub spec fn can_follow(before: Board, after: Board) -> Bool {
@@ -158,6 +161,8 @@ pub fn Board.shuffle(edit self, deck: DeckId) {
 // What it takes to go back to an earlier board. It can't make anyone forget a card or reseal an
 // envelope, so it's only for a move that revealed nothing.
 pub type Rewind { changed: Map<Int, Spot>, next_height: Int, shuffles: Int }
+
+pub Rewind is Bytes
 
 pub spec fn Rewind.leads(self, from: Board, to: Board) -> Bool {
   to.spots.size == from.spots.size

@@ -1,4 +1,5 @@
 // A whole campaign: its board, its history, and how much of that can be taken back.
+import bytes { Bytes }
 import ./board { Board, Rewind, Secret, keeps_destroyed }
 import ./moves { Event, Move }
 import ./setup { Setup }
@@ -19,6 +20,8 @@ pub type Campaign {
 
   claim every method { keeps_revelations(old self, self) }
   claim every method except [undo] { keeps_destroyed(old @board, @board) }
+
+pub Campaign is Bytes { is_saved = true }
 
 // No revelation is struck from the history, no card is forgotten and no card is added or dropped.
 pub spec fn keeps_revelations(before: Campaign, after: Campaign) -> Bool {

@@ -1,8 +1,14 @@
 // What the publisher printed: the decks, envelopes and cards of a campaign. It never changes.
+import bytes { Bytes }
 
 pub type CardId = index of Definitions.cards
 pub type DeckId = index of Definitions.decks
 pub type EnvelopeId = index of Definitions.envelopes
+
+// A save has a digest, so the ids in one are those that were checked when it was written.
+pub CardId is Bytes
+pub DeckId is Bytes
+pub EnvelopeId is Bytes
 
 pub data Definitions {
   title: Text,

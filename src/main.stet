@@ -2,12 +2,18 @@ import cli
 import error
 import io
 import system
+import ./campaign { Campaign }
 import ./definitions { Definitions }
 import ./definitions_file
+import ./saves
+import ./setup { Setup }
 
 // A companion for campaign board games, which saves each secret before it shows it.
 type Command =
   | check(definitions: cli.File)  // look for mistakes in a publisher's file
+  | new(definitions: cli.File, folder: cli.File, players: Players)  // start a campaign in a folder
+
+type Players = List<Text> where it.size > 0, "name at least one player"
 
 Command is cli.Cli
 
@@ -23,6 +29,7 @@ fn main() -> u8 {
 fn run(command: Command) {
   match command {
     :check(file) => check(file.path())
+    :new(file, folder, players) => start(file.path(), folder.path(), players)
   }
 }
 
@@ -32,6 +39,17 @@ fn check(file: Path) {
   envelopes = definitions.envelopes.size.with_noun("envelope", "envelopes")
   cards = definitions.cards.size.with_noun("card", "cards")
   io.write_stdout("{definitions.title} has {decks}, {envelopes} and {cards}.\n")
+}
+
+fn start(file: Path, folder: Path, players: [Text]) {
+  if not setup.are_good_names(players) {
+    fail error.other("each player needs a one-word name of their own")
+  }
+
+  definitions = read_definitions(file)
+  campaign = Campaign.new(Setup { definitions, players: copy players }, Random.bytes(32))
+  saves.create(folder, campaign)
+  io.write_stdout("{campaign.setup.definitions.title} is shuffled and ready to play.\n")
 }
 
 fn read_definitions(file: Path) -> Definitions {
