@@ -1,0 +1,105 @@
+// Reads the lines that players type.
+import unicode
+import ./campaign { Campaign }
+import ./definitions { CardId, DeckId, EnvelopeId }
+import ./moves { Count, Move }
+import ./setup { PlayerId }
+
+pub table Verb | word: Str   | operands: Str         | purpose: Str {
+  draw         | "draw"      | "PLAYER DECK [COUNT]" | "draw cards into a hand"
+  peek         | "peek"      | "DECK [COUNT]"        | "look at the top of a deck"
+  discard      | "discard"   | "CARD"                | "put a card on its deck's discard pile"
+  give         | "give"      | "CARD PLAYER"         | "move a card to a hand"
+  put_back     | "return"    | "CARD top|bottom"     | "put a card back in its deck"
+  destroy      | "destroy"   | "CARD"                | "take a card out of play forever"
+  shuffle      | "shuffle"   | "DECK"                | "shuffle a deck"
+  reshuffle    | "reshuffle" | "DECK"                | "shuffle its discard pile back in"
+  open         | "open"      | "PLAYER ENVELOPE"     | "open a sealed envelope"
+  undo         | "undo"      | ""                    | "take back a move that revealed nothing"
+  overview     | "table"     | ""                    | "show where the cards are"
+  card         | "card"      | "CARD"                | "read a card that you've seen"
+  envelope     | "envelope"  | "ENVELOPE"            | "read an envelope again"
+  seen         | "seen"      | ""                    | "list the cards that you've seen"
+  history      | "history"   | ""                    | "list the moves so far"
+  help         | "help"      | ""                    | "show this list"
+  quit         | "quit"      | ""                    | "stop for the evening"
+}
+
+pub type Request = move(Move) | undo | look(View) | quit
+pub type View = overview | card(CardId) | envelope(EnvelopeId) | seen | history | help
+
+pub type Misreading =
+  | unknown_verb
+  | usage(Verb)
+  | bad_count
+  | unknown_player
+  | unknown_deck
+  | unknown_envelope
+  | unseen_card  // This also stands for a card that doesn't exist, so that guessing tells nothing.
+
+pub fn parse(campaign: Campaign, line: Str) -> Request fails Misreading {
+  folded = unicode.name_key(line)
+  words = folded.words().list()
+  word = words.first() else fail Misreading.unknown_verb
+  verb = Verb.all.first_where(verb => verb.word == word) else fail Misreading.unknown_verb
+  match (verb, words[1..]) {
+    (:draw, [player, deck]) =>
+      :move(:draw(find_player(campaign, player), find_deck(campaign, deck), 1))
+    (:draw, [player, deck, count]) =>
+      :move(:draw(find_player(campaign, player), find_deck(campaign, deck), parse_count(count)))
+    (:peek, [deck]) => :move(:peek(find_deck(campaign, deck), 1))
+    (:peek, [deck, count]) => :move(:peek(find_deck(campaign, deck), parse_count(count)))
+    (:discard, [card]) => :move(:discard(find_card(campaign, card)))
+    (:give, [card, player]) =>
+      :move(:give(find_card(campaign, card), find_player(campaign, player)))
+    (:put_back, [card, "top"]) => :move(:put_back(find_card(campaign, card), :top))
+    (:put_back, [card, "bottom"]) => :move(:put_back(find_card(campaign, card), :bottom))
+    (:destroy, [card]) => :move(:destroy(find_card(campaign, card)))
+    (:shuffle, [deck]) => :move(:shuffle(find_deck(campaign, deck)))
+    (:reshuffle, [deck]) => :move(:reshuffle(find_deck(campaign, deck)))
+    (:open, [player, envelope]) =>
+      :move(:open(find_player(campaign, player), find_envelope(campaign, envelope)))
+    (:undo, []) => :undo
+    (:overview, []) => :look(:overview)
+    (:card, [card]) => :look(:card(find_card(campaign, card)))
+    (:envelope, [envelope]) => :look(:envelope(find_envelope(campaign, envelope)))
+    (:seen, []) => :look(:seen)
+    (:history, []) => :look(:history)
+    (:help, []) => :look(:help)
+    (:quit, []) => :quit
+    else => fail Misreading.usage(verb)
+  }
+}
+
+fn parse_count(word: Str) -> Count {
+  number = word.parse_digits(10) else fail Misreading.bad_count
+  Count.of(number) else fail Misreading.bad_count
+}
+
+fn is_named(name: Str, word: Str) -> Bool { unicode.name_key(name) == unicode.name_key(word) }
+
+fn find_player(campaign: Campaign, word: Str) -> PlayerId {
+  players = campaign.setup.players
+  PlayerId(players.find_where(name => is_named(name, word)) else fail Misreading.unknown_player)
+}
+
+fn find_deck(campaign: Campaign, word: Str) -> DeckId {
+  decks = campaign.setup.definitions.decks
+  DeckId(decks.find_where(deck => is_named(deck.name, word)) else fail Misreading.unknown_deck)
+}
+
+fn find_envelope(campaign: Campaign, word: Str) -> EnvelopeId {
+  envelopes = campaign.setup.definitions.envelopes
+  found = envelopes.find_where(envelope => is_named(envelope.name, word))
+  EnvelopeId(found else fail Misreading.unknown_envelope)
+}
+
+fn find_card(campaign: Campaign, word: Str) -> CardId {
+  claim if succeeds { campaign.board.seen.has(result) }
+
+  for card in campaign.board.seen {
+    if is_named(campaign.setup.definitions.cards[card].name, word) { return card }
+  }
+
+  fail Misreading.unseen_card
+}
