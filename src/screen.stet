@@ -1,0 +1,200 @@
+// Words what the players are shown. A function that returns Text ends each line with a newline.
+import ./board { Pile }
+import ./campaign { Campaign, Turn, UndoRefusal }
+import ./definitions { CardId, DeckId, Effect, EnvelopeId, Face }
+import ./moves { Event, Refusal }
+import ./requests { Misreading, Verb, View }
+import ./setup { PlayerId, Setup }
+
+// A turn with the full text of each card and envelope that it showed.
+pub fn in_full(setup: Setup, turn: Turn) -> Text {
+  turn.events.map(event => "{sentence(setup, event)}\n{face_shown(setup, event)}").join("")
+}
+
+// A turn in one line, without a newline.
+pub fn in_brief(setup: Setup, turn: Turn) -> Text {
+  turn.events.map(event => sentence(setup, event)).join(" ")
+}
+
+fn sentence(setup: Setup, event: Event) -> Text {
+  match event {
+    :drew(player, card) => "{setup.players[player]} draws {setup.card_label(card)}."
+    :peeked(card) => "You peek at {setup.card_label(card)}."
+    :discarded(card) => "{setup.card_label(card)} is discarded."
+    :destroyed(card) => "{setup.card_label(card)} is destroyed."
+    :lost(card) => "{setup.card_label(card)} is searched out and destroyed."
+    :received(player, card) => "{setup.players[player]} takes {setup.card_label(card)}."
+    :put_back(card, end) => "{setup.card_label(card)} goes on the {end.name} of its deck."
+    :shuffled(deck) => "The {setup.deck_name(deck)} deck is shuffled."
+    :reshuffled(deck) => "The {setup.deck_name(deck)} deck is shuffled with its discards."
+    :opened(player, envelope) =>
+      "{setup.players[player]} opens the {setup.envelope_name(envelope)} envelope."
+    :found(player, card) => "{setup.players[player]} finds {setup.card_label(card)}."
+    :added(deck, count) =>
+      "The {setup.deck_name(deck)} deck gains {card_count(count)}, unseen, and is shuffled."
+    :ran_out(deck) => "The {setup.deck_name(deck)} deck is empty, so nothing is drawn."
+    :effects_skipped(card) => "{setup.card_label(card)} has already had its effect."
+  }
+}
+
+fn face_shown(setup: Setup, event: Event) -> Text {
+  match event {
+    :drew(_, card) | :peeked(card) | :lost(card) | :found(_, card) => card_face(setup, card)
+    :opened(_, envelope) => envelope_face(setup, envelope)
+    :discarded(_) | :destroyed(_) | :received(_, _) | :put_back(_, _) | :effects_skipped(_) => ""
+    :shuffled(_) | :reshuffled(_) | :added(_, _) | :ran_out(_) => ""
+  }
+}
+
+fn card_face(setup: Setup, card: CardId) -> Text {
+  face_text(setup, setup.definitions.cards[card].face, "When drawn")
+}
+
+fn envelope_face(setup: Setup, envelope: EnvelopeId) -> Text {
+  face_text(setup, setup.definitions.envelopes[envelope].face, "When opened")
+}
+
+// The effects are printed with the text. Otherwise, drawing a card that was peeked at would show
+// what it does for the first time, in a move that can be undone.
+fn face_text(setup: Setup, face: Face, occasion: Str) -> Text {
+  var text = face.lines.map(line => "  | {line}\n").join("")
+  if not face.effects.is_empty() {
+    effects = face.effects.map(effect => effect_text(setup, effect)).join(", ")
+    text.add("  | {occasion}: {effects}.\n")
+  }
+
+  text
+}
+
+fn effect_text(setup: Setup, effect: Effect) -> Text {
+  match effect {
+    :draw(deck) => "draw from {setup.deck_name(deck)}"
+    :open(envelope) => "open {setup.envelope_name(envelope)}"
+    :discard(card) => "discard {setup.definitions.cards[card].name}"
+    :destroy(card) => "destroy {setup.definitions.cards[card].name}"
+    :shuffle(deck) => "shuffle {setup.deck_name(deck)}"
+    :reshuffle(deck) => "reshuffle {setup.deck_name(deck)}"
+  }
+}
+
+pub fn view(campaign: Campaign, which: View) -> Text {
+  setup = campaign.setup
+  match which {
+    :overview => overview(campaign)
+    :card(card) => "{whereabouts(campaign, card)}\n{card_face(setup, card)}"
+    :envelope(envelope) if campaign.board.opened.has(envelope) =>
+      "The {setup.envelope_name(envelope)} envelope says:\n{envelope_face(setup, envelope)}"
+    :envelope(envelope) => "{envelope_outside(campaign, envelope)}\n"
+    :seen => seen(campaign)
+    :history => history(campaign)
+    :help => Verb.all.map(verb => "  {usage(verb).pad_end(26)}{verb.purpose}\n").join("")
+  }
+}
+
+fn overview(campaign: Campaign) -> Text {
+  setup = campaign.setup
+  var text = ""
+  for id: DeckId, deck in setup.definitions.decks {
+    text.add("Deck {deck.name}: {contents(campaign, :deck(id))}\n")
+    if not campaign.board.cards_in(:discards(id)).is_empty() {
+      text.add("  Discards: {contents(campaign, :discards(id))}\n")
+    }
+  }
+
+  for id: PlayerId, name in setup.players {
+    text.add("{name} holds: {contents(campaign, :hand(id))}\n")
+  }
+
+  for id: EnvelopeId, _ in setup.definitions.envelopes {
+    text.add("{envelope_outside(campaign, id)}\n")
+  }
+
+  text + "Destroyed: {contents(campaign, :destroyed)}\n"
+}
+
+// Lists a pile from the top, with just a count for each run of face-down cards.
+fn contents(campaign: Campaign, pile: Pile) -> Text {
+  cards = campaign.board.cards_in(pile)
+  if cards.is_empty() { return "nothing" }
+  var parts = List<Text>()
+  for run in cards.chunks_by(card => campaign.board.spot(card).is_face_up) {
+    if campaign.board.spot(run[0]).is_face_up {
+      parts.append(run.map(card => campaign.setup.card_label(card)))
+    } else {
+      parts.push("{card_count(run.size)} face down")
+    }
+  }
+
+  parts.join(", ")
+}
+
+fn envelope_outside(campaign: Campaign, id: EnvelopeId) -> Text {
+  envelope = campaign.setup.definitions.envelopes[id]
+  if campaign.board.opened.has(id) { return "Envelope {envelope.name}: opened" }
+  "Envelope {envelope.name}: {if envelope.is_locked { "locked" } else { "sealed" }}. {envelope.label}"
+}
+
+fn whereabouts(campaign: Campaign, card: CardId) -> Text {
+  setup = campaign.setup
+  place = match campaign.board.spot(card).pile {
+    :deck(deck) => "in the {setup.deck_name(deck)} deck"
+    :hand(player) => "in {setup.players[player]}'s hand"
+    :envelope(envelope) => "in the {setup.envelope_name(envelope)} envelope"
+    :discards(deck) => "in the {setup.deck_name(deck)} discard pile"
+    :destroyed => "destroyed"
+  }
+
+  "{setup.card_label(card)} is {place}."
+}
+
+fn seen(campaign: Campaign) -> Text {
+  cards = campaign.board.seen
+  lines = cards.map(card => "  {whereabouts(campaign, card)}\n")
+  "You have seen {card_count(cards.size)}.\n{lines.join("")}"
+}
+
+fn history(campaign: Campaign) -> Text {
+  var text = ""
+  for index, turn in campaign.history {
+    mark = if turn.is_revelation { "*" } else { " " }
+    text.add("{"{index + 1}".pad_start(4)}{mark} {in_brief(campaign.setup, turn)}\n")
+  }
+
+  undoable = campaign.rewinds.size.with_noun("move", "moves")
+  text + "A * marks a revelation. You can take back {undoable}.\n"
+}
+
+pub fn refusal(setup: Setup, reason: Refusal) -> Text {
+  match reason {
+    :too_few_cards(deck, left) => "The {setup.deck_name(deck)} deck has {card_count(left)}.\n"
+    :not_in_play(card) => "{setup.card_label(card)} isn't in a hand or a discard pile.\n"
+    :destroyed(card) => "{setup.card_label(card)} has left play forever.\n"
+    :already_there(card) => "{setup.card_label(card)} is there already.\n"
+    :already_open(envelope) => "The {setup.envelope_name(envelope)} envelope is open already.\n"
+    :locked(envelope) =>
+      "The {setup.envelope_name(envelope)} envelope is locked. The game will open it.\n"
+  }
+}
+
+pub fn undo_refusal(reason: UndoRefusal) -> Text {
+  match reason {
+    :no_moves => "There's no move to take back.\n"
+    :revealed => "The last move revealed something, so it can't be taken back.\n"
+  }
+}
+
+pub fn misreading(setup: Setup, reason: Misreading) -> Text {
+  match reason {
+    :unknown_verb => "That isn't a command. Type help for a list.\n"
+    :usage(verb) => "Type it as: {usage(verb)}\n"
+    :bad_count => "That isn't a number of cards.\n"
+    :unknown_player => "There's no such player. The players are {setup.players.join(", ")}.\n"
+    :unknown_deck => "There's no such deck. Type table for a list.\n"
+    :unknown_envelope => "There's no such envelope. Type table for a list.\n"
+    :unseen_card => "You haven't seen a card by that name. A card's name is in [brackets].\n"
+  }
+}
+
+fn usage(verb: Verb) -> Text { "{verb.word} {verb.operands}".trim_end() }
+
+fn card_count(count: Int) -> Text { count.with_noun("card", "cards") }
