@@ -6,12 +6,14 @@ import ./campaign { Campaign }
 import ./definitions { Definitions }
 import ./definitions_file
 import ./saves
+import ./session
 import ./setup { Setup }
 
 // A companion for campaign board games, which saves each secret before it shows it.
 type Command =
   | check(definitions: cli.File)  // look for mistakes in a publisher's file
   | new(definitions: cli.File, folder: cli.File, players: Players)  // start a campaign in a folder
+  | play(folder: cli.File)  // play on, with moves from standard input
 
 type Players = List<Text> where it.size > 0, "name at least one player"
 
@@ -30,6 +32,7 @@ fn run(command: Command) {
   match command {
     :check(file) => check(file.path())
     :new(file, folder, players) => start(file.path(), folder.path(), players)
+    :play(folder) => session.run(saves.open(folder.path()))
   }
 }
 

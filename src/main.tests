@@ -1,5 +1,7 @@
 // These tests run the real main on a simulated machine.
-import server/scenarios { CommandResult, read_file_bytes, run_command, write_file }
+import server/scenarios {
+  CommandResult, read_file_bytes, run_command, start_command, becomes_true, HostProcess, write_file,
+}
 
 const lighthouse: [u8] = embed "../campaigns/lighthouse.txt"
 
@@ -33,5 +35,88 @@ test "new starts a campaign, but never over another" with scenarios {
     expect run_command("new lighthouse.txt other Ann ann")
       == failure("each player needs a one-word name of their own")
     expect run_command("new lighthouse.txt other").exit_code == 2
+  })
+}
+
+const welcome = "Test. Type help for the commands.\n"
+
+// Starts a campaign in the folder "game". The deck "plot" is in order, and "loot" is shuffled.
+fn with_game(scene: fn()) {
+  var file = """
+    campaign Test
+    deck plot in order
+    card omen: Omen
+      > Look up.
+    card storm: Storm
+      then open box
+      then draw loot
+      then destroy this
+    envelope box: Keep shut.
+      > Surprise!
+    card ghost into loot: Ghost
+    deck loot
+
+    """
+  for i in 0..30 { file.add("card coin-{i}: Coin {i}\n") }
+  on_machine(() => {
+    write_file("test.txt", file)
+    expect run_command("new test.txt game Ann Bo").exit_code == 0
+    scene()
+  })
+}
+
+fn play(input: Str) -> Text {
+  result = run_command("play game", input: input)
+  expect result.exit_code == 0 and result.stderr == ""
+  result.stdout
+}
+
+fn type_line(process: HostProcess, line: Str, expected: Str) {
+  process.type_text("{line}\n")
+  expect becomes_true(1s, () => process.stdout().contains(expected))
+}
+
+test "a campaign carries on from one sitting to the next, and so does undo" with scenarios {
+  with_game(() => {
+    expect play("undo\ndraw ann plot\n\ndestroy omen\ngive omen bo\nquit\ndraw ann plot\n") == """
+      {welcome}There's no move to take back.
+      Ann draws Omen [omen].
+        | Look up.
+      Omen [omen] is destroyed.
+      Omen [omen] has left play forever.
+
+      """
+    expect play("undo\nundo\ncard storm\n") == """
+      {welcome}Your last move was number 2: Omen [omen] is destroyed.
+      Taken back: Omen [omen] is destroyed.
+      The last move revealed something, so it can't be taken back.
+      You haven't seen a card by that name. A card's name is in [brackets].
+
+      """
+    expect play("table").contains("Ann holds: Omen [omen]\n")
+  })
+}
+
+test "a second window is turned away until the first has died" with scenarios {
+  with_game(() => {
+    first = start_command("play game", has_terminal: true)
+    type_line(first, "draw ann plot", "Look up.")
+    expect first.stdout().ends_with("> ")
+    expect run_command("play game", input: "draw bo plot\n")
+      == failure("\"game\" is being played in another window")
+    first.signal(:kill)
+    expect play("table").contains("Ann holds: Omen [omen]\nBo holds: nothing\n")
+  })
+}
+
+test "a missing or damaged save is reported, and left alone" with scenarios {
+  with_game(() => {
+    expect run_command("play nowhere") == failure("\"nowhere\": no such file or folder")
+    write_file("empty/other", "")
+    expect run_command("play empty") == failure("\"empty\" has no campaign")
+    write_file("game/campaign.save", "junk")
+    expect run_command("play game")
+      == failure("\"game\" has a damaged save, or one from a newer version")
+    expect read_file_bytes("game/campaign.save") == "junk".bytes
   })
 }

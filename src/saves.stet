@@ -39,7 +39,7 @@ pub fn SaveFolder.load(self) -> Campaign {
   }
 
   decode(contents)
-    else fail error.other("the save in {@folder.name} is damaged, or is from a newer version")
+    else fail error.other("{@folder.name} has a damaged save, or one from a newer version")
 }
 
 // When this returns, the campaign survives a power cut. If it fails, the file holds either this

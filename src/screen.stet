@@ -6,6 +6,17 @@ import ./moves { Event, Refusal }
 import ./requests { Misreading, Verb, View }
 import ./setup { PlayerId, Setup }
 
+// The last move is there for players who were cut off, and can't tell whether it was saved.
+pub fn welcome(campaign: Campaign) -> Text {
+  setup = campaign.setup
+  var text = "{setup.definitions.title}. Type help for the commands.\n"
+  if campaign.history.last() is some(turn) {
+    text.add("Your last move was number {campaign.history.size}: {in_brief(setup, turn)}\n")
+  }
+
+  text
+}
+
 // A turn with the full text of each card and envelope that it showed.
 pub fn in_full(setup: Setup, turn: Turn) -> Text {
   turn.events.map(event => "{sentence(setup, event)}\n{face_shown(setup, event)}").join("")

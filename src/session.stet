@@ -1,0 +1,87 @@
+// One sitting: reads the players' lines, and saves each change before it shows anything.
+import error
+import io
+import ./campaign { Campaign, Turn, UndoRefusal }
+import ./moves { Refusal }
+import ./requests { Misreading, View }
+import ./saves { SaveFolder }
+import ./screen
+
+// What to show. It's worded from the campaign that was saved, and carries no text of its own.
+type Reply =
+  | welcome
+  | prompt
+  | last_turn
+  | took_back(Turn)
+  | view(View)
+  | misread(Misreading)
+  | refused(Refusal)
+  | undo_refused(UndoRefusal)
+
+pub fn run(saves: SaveFolder) {
+  // Nothing is printed unless the campaign, exactly as it stands, is safe on the disk.
+  claim before show(shown, _) { is_saved(shown) }
+  claim never uses Stdout except [show]
+  claim never uses files except [SaveFolder.load, SaveFolder.save, files.read]
+
+  var campaign = saves.load()
+
+  // The last run may have died between renaming its save and syncing it. If that save were shown as
+  // it is, a power cut could still take the move back.
+  save(saves, campaign)
+  show(campaign, :welcome)
+
+  var input = io.stdin()
+  is_interactive = Terminal.is_terminal(:input)
+  loop {
+    invariant is_saved(campaign)
+
+    if is_interactive { show(campaign, :prompt) }
+    line = (input.read_line() else return).utf8_lossy()
+    if line.is_blank() { continue }
+    reply = respond(saves, edit campaign, line) else return
+    show(campaign, reply)
+  }
+}
+
+spec fn is_saved(campaign: Campaign) -> Bool {
+  last SaveFolder.save(_, saved) returned _ and identical(saved, campaign)
+}
+
+// Returns none if the players have quit.
+fn respond(saves: SaveFolder, edit campaign: Campaign, line: Str) -> Reply? {
+  request = requests.parse(campaign, line) catch reason { return :misread(reason) }
+  reply: Reply = match request {
+    :look(view) => return :view(view)
+    :quit => return none
+    :move(move) => {
+      campaign.play(move) catch reason { return :refused(reason) }
+      :last_turn
+    }
+    :undo => :took_back(campaign.undo() catch reason { return :undo_refused(reason) })
+  }
+
+  save(saves, campaign)
+  reply
+}
+
+// A failure ends the sitting, since there's no telling whether the move reached the disk.
+fn save(saves: SaveFolder, campaign: Campaign) {
+  saves.save(campaign) catch e {
+    fail error.other("couldn't save, so play again to see where the game stands: {e}")
+  }
+}
+
+fn show(campaign: Campaign, reply: Reply) {
+  setup = campaign.setup
+  io.write_stdout(match reply {
+    :welcome => screen.welcome(campaign)
+    :prompt => "> "
+    :last_turn => screen.in_full(setup, campaign.history[campaign.history.size - 1])
+    :took_back(turn) => "Taken back: {screen.in_brief(setup, turn)}\n"
+    :view(view) => screen.view(campaign, view)
+    :misread(reason) => screen.misreading(setup, reason)
+    :refused(reason) => screen.refusal(setup, reason)
+    :undo_refused(reason) => screen.undo_refusal(reason)
+  })
+}
