@@ -12,6 +12,7 @@ pub type Campaign {
   pub readonly board: Board,
   pub readonly history: List<Turn> = [],
   pub readonly rewinds: List<Rewind> = [],  // One for each of the latest turns that can be undone.
+  pub readonly unconfirmed: List<Turn> = [],  // The revelations that the players may have missed.
 }
   // Undo reaches back to the last revelation, and no further.
   claim @rewinds.size <= @history.size
@@ -20,6 +21,7 @@ pub type Campaign {
 
   claim every method { keeps_revelations(old self, self) }
   claim every method except [undo] { keeps_destroyed(old @board, @board) }
+  claim every method except [confirm] { (old @unconfirmed).is_prefix_of(@unconfirmed) }
 
 pub Campaign is Bytes { is_saved = true }
 
@@ -47,14 +49,24 @@ pub fn Campaign.play(edit self, move: Move) fails moves.Refusal uses nothing {
     @history.last() is some(turn)
       and @history == old @history + [turn]
       and (turn.is_revelation or every event in turn.events { event.is_old_news(old @board) })
+      and @unconfirmed
+        == if turn.is_revelation { old @unconfirmed + [turn] } else { old @unconfirmed }
   }
 
   before = copy @board
   events = moves.make(@setup.definitions, edit @board, move)
-  is_revelation = @board.revelations > before.revelations
-  @history.push(Turn { events, is_revelation })
-  if is_revelation { @rewinds.clear() } else { @rewinds.push(@board.rewind_for(before)) }
+  turn = Turn { events, is_revelation: @board.revelations > before.revelations }
+  @history.push(turn)
+  if turn.is_revelation {
+    @rewinds.clear()
+    @unconfirmed.push(turn)
+  } else {
+    @rewinds.push(@board.rewind_for(before))
+  }
 }
+
+// The players say that they've read every revelation so far.
+pub fn Campaign.confirm(edit self) { @unconfirmed.clear() }
 
 // Takes back the last turn, and returns it.
 pub fn Campaign.undo(edit self) -> Turn fails UndoRefusal uses nothing {

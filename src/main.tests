@@ -39,6 +39,7 @@ test "new starts a campaign, but never over another" with scenarios {
 }
 
 const welcome = "Test. Type help for the commands.\n"
+const missed = "You may have missed this. Type ok once everyone has read it.\n"
 
 // Starts a campaign in the folder "game". The deck "plot" is in order, and "loot" is shuffled.
 fn with_game(scene: fn()) {
@@ -87,7 +88,9 @@ test "a campaign carries on from one sitting to the next, and so does undo" with
 
       """
     expect play("undo\nundo\ncard storm\n") == """
-      {welcome}Your last move was number 2: Omen [omen] is destroyed.
+      {welcome}{missed}Ann draws Omen [omen].
+        | Look up.
+      Your last move was number 2: Omen [omen] is destroyed.
       Taken back: Omen [omen] is destroyed.
       The last move revealed something, so it can't be taken back.
       You haven't seen a card by that name. A card's name is in [brackets].
@@ -101,7 +104,7 @@ test "a second window is turned away until the first has died" with scenarios {
   with_game(() => {
     first = start_command("play game", has_terminal: true)
     type_line(first, "draw ann plot", "Look up.")
-    expect first.stdout().ends_with("> ")
+    expect first.stdout().ends_with("(ok when read) > ")
     expect run_command("play game", input: "draw bo plot\n")
       == failure("\"game\" is being played in another window")
     first.signal(:kill)
@@ -118,5 +121,33 @@ test "a missing or damaged save is reported, and left alone" with scenarios {
     expect run_command("play game")
       == failure("\"game\" has a damaged save, or one from a newer version")
     expect read_file_bytes("game/campaign.save") == "junk".bytes
+  })
+}
+
+test "every restart repeats each reveal in full, until the players say ok" with scenarios {
+  with_game(() => {
+    reveals = play("draw ann plot\ndraw bo plot\n").trim_prefix(welcome)
+    expect reveals.contains("Look up.") and reveals.contains("Surprise!")
+    _ = play("discard omen\nquit\n")
+    last_move = "Your last move was number 3: Omen [omen] is discarded.\n"
+    expect play("") == "{welcome}{missed}{reveals}{last_move}"
+    expect play("ok").ends_with("Noted. Nothing so far will be repeated.\n")
+    expect play("") == "{welcome}{last_move}"
+
+    // Saying ok isn't a move, so it neither stops undo nor is taken back by it.
+    expect play("undo").contains("Taken back: Omen [omen] is discarded.")
+    expect not play("").contains(missed)
+  })
+}
+
+test "a reveal that couldn't be printed stands, and an ok that was typed ahead is ignored"
+    with scenarios {
+  with_game(() => {
+    process = start_command("play game")
+    expect becomes_true(1s, () => process.stdout() == welcome)
+    process.close_output()
+    process.type_text("draw ann plot\nok\n")
+    expect process.wait_for_exit(1s) == 1
+    expect play("").starts_with("{welcome}{missed}Ann draws Omen [omen].\n  | Look up.\n")
   })
 }

@@ -16,6 +16,7 @@ pub table Verb | word: Str   | operands: Str         | purpose: Str {
   reshuffle    | "reshuffle" | "DECK"                | "shuffle its discard pile back in"
   open         | "open"      | "PLAYER ENVELOPE"     | "open a sealed envelope"
   undo         | "undo"      | ""                    | "take back a move that revealed nothing"
+  confirm      | "ok"        | ""                    | "say that everyone has read what was revealed"
   overview     | "table"     | ""                    | "show where the cards are"
   card         | "card"      | "CARD"                | "read a card that you've seen"
   envelope     | "envelope"  | "ENVELOPE"            | "read an envelope again"
@@ -25,7 +26,7 @@ pub table Verb | word: Str   | operands: Str         | purpose: Str {
   quit         | "quit"      | ""                    | "stop for the evening"
 }
 
-pub type Request = move(Move) | undo | look(View) | quit
+pub type Request = move(Move) | undo | confirm | look(View) | quit
 pub type View = overview | card(CardId) | envelope(EnvelopeId) | seen | history | help
 
 pub type Misreading =
@@ -60,6 +61,7 @@ pub fn parse(campaign: Campaign, line: Str) -> Request fails Misreading {
     (:open, [player, envelope]) =>
       :move(:open(find_player(campaign, player), find_envelope(campaign, envelope)))
     (:undo, []) => :undo
+    (:confirm, []) => :confirm
     (:overview, []) => :look(:overview)
     (:card, [card]) => :look(:card(find_card(campaign, card)))
     (:envelope, [envelope]) => :look(:envelope(find_envelope(campaign, envelope)))

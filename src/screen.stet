@@ -10,11 +10,20 @@ import ./setup { PlayerId, Setup }
 pub fn welcome(campaign: Campaign) -> Text {
   setup = campaign.setup
   var text = "{setup.definitions.title}. Type help for the commands.\n"
+  if not campaign.unconfirmed.is_empty() {
+    text.add("You may have missed this. Type ok once everyone has read it.\n")
+    for turn in campaign.unconfirmed { text.add(in_full(setup, turn)) }
+  }
+
   if campaign.history.last() is some(turn) {
     text.add("Your last move was number {campaign.history.size}: {in_brief(setup, turn)}\n")
   }
 
   text
+}
+
+pub fn prompt(campaign: Campaign) -> Str {
+  if campaign.unconfirmed.is_empty() { "> " } else { "(ok when read) > " }
 }
 
 // A turn with the full text of each card and envelope that it showed.

@@ -13,6 +13,7 @@ type Reply =
   | prompt
   | last_turn
   | took_back(Turn)
+  | confirmed
   | view(View)
   | misread(Misreading)
   | refused(Refusal)
@@ -58,6 +59,10 @@ fn respond(saves: SaveFolder, edit campaign: Campaign, line: Str) -> Reply? {
       campaign.play(move) catch reason { return :refused(reason) }
       :last_turn
     }
+    :confirm => {
+      campaign.confirm()
+      :confirmed
+    }
     :undo => :took_back(campaign.undo() catch reason { return :undo_refused(reason) })
   }
 
@@ -76,9 +81,10 @@ fn show(campaign: Campaign, reply: Reply) {
   setup = campaign.setup
   io.write_stdout(match reply {
     :welcome => screen.welcome(campaign)
-    :prompt => "> "
+    :prompt => screen.prompt(campaign)
     :last_turn => screen.in_full(setup, campaign.history[campaign.history.size - 1])
     :took_back(turn) => "Taken back: {screen.in_brief(setup, turn)}\n"
+    :confirmed => "Noted. Nothing so far will be repeated.\n"
     :view(view) => screen.view(campaign, view)
     :misread(reason) => screen.misreading(setup, reason)
     :refused(reason) => screen.refusal(setup, reason)
