@@ -1,6 +1,7 @@
 // These tests run the real main on a simulated machine.
 import server/scenarios {
-  CommandResult, read_file_bytes, run_command, start_command, becomes_true, HostProcess, write_file,
+  CommandResult, check_all_or_nothing, check_concurrent, power_loss, set_disk_fault,
+  read_file_bytes, run_command, start_command, becomes_true, HostProcess, write_file,
 }
 
 const lighthouse: [u8] = embed "../campaigns/lighthouse.txt"
@@ -149,5 +150,92 @@ test "a reveal that couldn't be printed stands, and an ok that was typed ahead i
     process.type_text("draw ann plot\nok\n")
     expect process.wait_for_exit(1s) == 1
     expect play("").starts_with("{welcome}{missed}Ann draws Omen [omen].\n  | Look up.\n")
+  })
+}
+
+// The number of moves that have been made, going by what a restart prints.
+fn moves_made(restart: Str) -> Int {
+  (_, some(rest)) = restart.cut_text("Your last move was number ") else return 0
+  rest.cut(':').0.to_int() else panic("the number is followed by a colon")
+}
+
+test "whatever fails, what was shown is repeated, and the cards to come are the same"
+    with scenarios {
+  // Each of these is a revelation. The third opens an envelope, shuffles a deck and draws from it.
+  moves: List<Text> = ["peek loot", "draw ann plot", "draw bo plot", "draw ann loot 2"]
+  look = "peek loot 20\nhistory\ntable\n"
+  with_game(() => {
+    write_file("twin/campaign.save", read_file_bytes("game/campaign.save") else panic("it's new"))
+    undisturbed = run_command("play twin", input: moves.join("\n")).stdout
+
+    shown = simulate(() => run_command("play game", input: moves.join("\n"))).stdout
+    expect undisturbed.starts_with(shown)
+    restart = play("")
+    expect restart.replace(missed, "").starts_with(shown)
+
+    // What the restart showed is as safe as what the first run did.
+    power_loss()
+    expect play("") == restart
+
+    _ = play(moves[moves_made(restart)..].join("\n"))
+    expect play(look) == run_command("play twin", input: look).stdout
+  })
+}
+
+test "a move, an undo or an ok is saved whole or not at all" with scenarios {
+  input = each("draw bo plot", "undo", "ok")
+  with_game(() => {
+    _ = play("draw ann plot\ndiscard omen")
+    check_all_or_nothing("play game", input: input, reads: ["play game"])
+  })
+}
+
+test "a new campaign is saved whole or not at all" with scenarios {
+  on_machine(() => {
+    _ = simulate(() => run_command("new lighthouse.txt game Ann"))
+    again = run_command("new lighthouse.txt game Ann")
+    expect again.exit_code == 0 or again == failure("\"game\" already has a campaign")
+    expect play("draw ann story").contains("Landfall")
+    power_loss()
+    expect play("").contains("Landfall")
+  })
+}
+
+test "a draw that can't be saved isn't shown" with scenarios {
+  with_game(() => {
+    process = start_command("play game")
+    expect becomes_true(1s, () => process.stdout() == welcome)
+    set_disk_fault(each(:full, :error))
+    process.type_text("draw ann plot\n")
+    expect process.wait_for_exit(1s) == 1
+    expect process.stdout() == welcome
+    expect process.stderr().contains("couldn't save") and not process.stderr().contains("Omen")
+    set_disk_fault(:ok)
+    expect play("draw ann plot").contains("Ann draws Omen")
+  })
+}
+
+test "two sittings at once act as if one came after the other" with scenarios {
+  with_game(
+    () => check_concurrent(
+      "play game",
+      "play game",
+      reads: ["play game"],
+      busy: ["another window"],
+      first_input: "draw ann plot",
+      second_input: "peek plot 1",
+    )
+  )
+}
+
+test "of two new campaigns in one folder, only one starts" with scenarios {
+  on_machine(() => {
+    write_file("other.txt", "campaign Other")
+    check_concurrent(
+      "new lighthouse.txt game Ann",
+      "new other.txt game Bo",
+      reads: ["play game"],
+      busy: ["another window"],
+    )
   })
 }

@@ -16,6 +16,7 @@ pub unique type SaveFolder { folder: io.Folder, lock: io.Lock }
 pub fn create(path: Path, campaign: Campaign) {
   saves = hold(io.Folder.open_or_create(path))
   if saves.folder.exists(file_name) {
+    saves.folder.sync()  // The run that made it may have died before it was safe from a power cut.
     fail error.other("{saves.folder.name} already has a campaign")
   }
 
