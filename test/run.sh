@@ -5,3 +5,16 @@ sample=$(dirname "$0")/../campaigns/lighthouse.txt
 
 "$PROGRAM" check "$sample" > out
 grep -qx 'The Drowned Light has 3 decks, 3 envelopes and 18 cards.' out
+
+# The save is private, and the campaign doesn't need the publisher's file once it has started.
+cp "$sample" copy.txt
+"$PROGRAM" new copy.txt game Ann Zoë > out
+rm copy.txt
+echo 'draw ZOË story 3' | "$PROGRAM" play game > out
+grep -qx 'Zoë opens the chapel envelope.' out
+test "$(stat -c %a game/campaign.save)" = 600
+
+# A sitting whose output is lost stops before it makes a move.
+if echo 'open ann desk' | "$PROGRAM" play game > /dev/full 2> err; then exit 1; fi
+echo table | "$PROGRAM" play game > out
+grep -q '^Envelope desk: sealed' out

@@ -1,0 +1,34 @@
+#!/usr/bin/env python3
+"""Runs each command on a campaign that's several times the size of the largest boxed game."""
+import os
+import subprocess
+
+PROGRAM = os.environ["PROGRAM"]
+CARDS = int(os.environ.get("CARDS", 10_000))
+ENVELOPES = 500
+
+
+def run(*arguments, lines=()):
+    text = "".join(line + "\n" for line in lines)
+    return subprocess.run([PROGRAM, *arguments], input=text, text=True, stdout=subprocess.PIPE, check=True).stdout
+
+
+with open("file.txt", "w") as file:
+    file.write("campaign Large\ndeck chain\n")
+    for i in range(CARDS):
+        file.write(f"card c{i}: Card {i}\n> {'word ' * 40}\nthen draw chain\n")
+    for i in range(ENVELOPES):
+        file.write(f"envelope e{i}: Wait\nthen open e{(i + 1) % ENVELOPES}\ncard s{i} for chain: Secret {i}\n")
+
+assert f"{CARDS + ENVELOPES:,} cards" in run("check", "file.txt")
+run("new", "file.txt", "game", "Ann", "Bo")
+
+# One draw sets off the whole deck, and one envelope all the others.
+out = run("play", "game", lines=["draw ann chain", "open bo e0"])
+assert out.count("Ann draws") == CARDS and out.count("Bo finds") == ENVELOPES
+
+quiet_moves = [f"discard c{i}" for i in range(100)] + ["reshuffle chain"]
+undos = ["undo"] * (len(quiet_moves) + 1)
+out = run("play", "game", lines=["ok", *quiet_moves, *undos, "table", "seen", "history"])
+assert out.count("Taken back") == len(quiet_moves) and out.count("can't be taken back") == 1
+assert f"You have seen {CARDS + ENVELOPES:,} cards" in out
