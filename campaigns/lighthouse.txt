@@ -6,7 +6,8 @@ deck story in order
 card arrival: Landfall
   > The supply boat leaves you on Skerry Rock. The lamp is dark, the door is ajar,
   > and the keeper's tea is still warm. Each evening, draw a story card and then
-  > face two nights. You may draw one piece of gear at each dawn.
+  > face two nights. You may draw one piece of gear at each dawn. If the
+  > nights run out, reshuffle them.
   then discard this
 
 card stairs: Wet Footprints

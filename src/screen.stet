@@ -16,7 +16,9 @@ pub fn welcome(campaign: Campaign) -> Text {
   }
 
   if campaign.history.last() is some(turn) {
-    text.add("Your last move was number {campaign.history.size}: {in_brief(setup, turn)}\n")
+    text.add(
+      "Your last move was number {campaign.history.size}: {sentence(setup, turn.events[0])}\n"
+    )
   }
 
   text
@@ -31,9 +33,10 @@ pub fn in_full(setup: Setup, turn: Turn) -> Text {
   turn.events.map(event => "{sentence(setup, event)}\n{face_shown(setup, event)}").join("")
 }
 
-// A turn in one line, without a newline.
-pub fn in_brief(setup: Setup, turn: Turn) -> Text {
-  turn.events.map(event => sentence(setup, event)).join(" ")
+// A turn without those texts. The heading starts its first line, and the rest line up with that.
+pub fn in_brief(setup: Setup, turn: Turn, heading: Str) -> Text {
+  sentences = turn.events.map(event => "{sentence(setup, event)}\n")
+  heading + sentences.join(" ".repeat(heading.size))
 }
 
 fn sentence(setup: Setup, event: Event) -> Text {
@@ -177,7 +180,7 @@ fn history(campaign: Campaign) -> Text {
   var text = ""
   for index, turn in campaign.history {
     mark = if turn.is_revelation { "*" } else { " " }
-    text.add("{"{index + 1}".pad_start(4)}{mark} {in_brief(campaign.setup, turn)}\n")
+    text.add(in_brief(campaign.setup, turn, "{index + 1}{mark} ".pad_start(6)))
   }
 
   undoable = campaign.rewinds.size.with_noun("move", "moves")

@@ -33,7 +33,9 @@ test "the table names only the cards that are face up" {
 
     """
   expect view(campaign, :history) == """
-       1* Ann draws Anchor [a]. Anchor [a] is discarded. Ann draws Bell [b].
+       1* Ann draws Anchor [a].
+          Anchor [a] is discarded.
+          Ann draws Bell [b].
        2  Bell [b] goes on the bottom of its deck.
     A * marks a revelation. You can take back 1 move.
 

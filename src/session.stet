@@ -11,6 +11,7 @@ import ./screen
 type Reply =
   | welcome
   | prompt
+  | end_of_prompt
   | last_turn
   | took_back(Turn)
   | confirmed
@@ -38,7 +39,12 @@ pub fn run(saves: SaveFolder) {
     invariant is_saved(campaign)
 
     if is_interactive { show(campaign, :prompt) }
-    line = (input.read_line() else return).utf8_lossy()
+    typed = input.read_line() else {
+      if is_interactive { show(campaign, :end_of_prompt) }
+      return
+    }
+
+    line = typed.utf8_lossy()
     if line.is_blank() { continue }
     reply = respond(saves, edit campaign, line) else return
     show(campaign, reply)
@@ -82,8 +88,9 @@ fn show(campaign: Campaign, reply: Reply) {
   io.write_stdout(match reply {
     :welcome => screen.welcome(campaign)
     :prompt => screen.prompt(campaign)
+    :end_of_prompt => "\n"
     :last_turn => screen.in_full(setup, campaign.history[campaign.history.size - 1])
-    :took_back(turn) => "Taken back: {screen.in_brief(setup, turn)}\n"
+    :took_back(turn) => screen.in_brief(setup, turn, "Taken back: ")
     :confirmed => "Noted. Nothing so far will be repeated.\n"
     :view(view) => screen.view(campaign, view)
     :misread(reason) => screen.misreading(setup, reason)
