@@ -44,6 +44,7 @@ pub fn Campaign.new(take setup: Setup, take secret: Secret) -> Campaign {
 }
 
 pub fn Campaign.play(edit self, move: Move) fails moves.Refusal uses nothing {
+  claim fails == (moves.refusal(old @setup.definitions, old @board, move) is not none)
   claim if fails { identical(self, old self) }
   claim if succeeds {
     @history.last() is some(turn)

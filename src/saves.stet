@@ -14,6 +14,10 @@ pub unique type SaveFolder { folder: io.Folder, lock: io.Lock }
 
 // Fails if the folder has a campaign already, since starting over would redraw every card.
 pub fn create(path: Path, campaign: Campaign) {
+  claim before SaveFolder.save(_, _) {
+    last io.Folder.exists(_, name) returned false and name == file_name
+  }
+
   saves = hold(io.Folder.open_or_create(path))
   if saves.folder.exists(file_name) {
     saves.folder.sync()  // The run that made it may have died before it was safe from a power cut.
