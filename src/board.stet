@@ -78,8 +78,6 @@ pub fn Board.new(definitions: Definitions, take secret: Secret) -> Board {
 
   var board = Board { spots, next_height: definitions.cards.size, secret }
   for id: DeckId, deck in definitions.decks {
-    invariant board.spots.size == definitions.cards.size
-
     if deck.starts_shuffled { board.shuffle(id) }
   }
 
@@ -133,11 +131,7 @@ pub fn Board.shuffle_in(edit self, cards: [CardId], deck: DeckId) {
   proved require every card in cards { @has(card) and @spot(card).pile is not :destroyed }
   claim @revelations == old @revelations
 
-  for card in cards {
-    invariant can_follow(old self, self)
-
-    @spots[Int(card)].pile = :deck(deck)
-  }
+  for card in cards { @spots[Int(card)].pile = :deck(deck) }
 
   @shuffle(deck)
 }

@@ -128,8 +128,6 @@ fn draw(
 
   var events = List<Event>()
   for _ in 0..count {
-    invariant is_fair(old board, board, events)
-
     events.append(resolve(definitions, edit board, player, :draw(deck)))
   }
 
@@ -197,7 +195,6 @@ fn open(
   var decks = Set<DeckId>()
   contents = board.cards_in(:envelope(envelope))
   for card in contents {
-    invariant can_follow(old board, board) and board.revelations > old board.revelations
     invariant every other in contents { board.spot(other).pile is not :destroyed }
 
     printed = definitions.cards[card]

@@ -36,7 +36,7 @@ pub fn run(saves: SaveFolder) {
   var input = io.stdin()
   is_interactive = Terminal.is_terminal(:input)
   loop {
-    invariant is_saved(campaign)
+    invariant is_saved(campaign)  // Each request either saves, or changes nothing.
 
     if is_interactive { show(campaign, :prompt) }
     typed = input.read_line() else {
