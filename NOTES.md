@@ -20,3 +20,29 @@
 5. Every card is in exactly one deck, hand, envelope or discard pile.
 6. A destroyed card never comes back into play, unless we take back the move that destroyed it.
 7. A move that we can take back, or that's refused, tells us nothing about the hidden cards.
+
+## Other rules
+- The companion keeps the cards, and doesn't referee. Players may peek, shuffle or destroy when they
+  like, and the history shows that they did.
+- A card that was peeked at, or returned to a deck, is known until that deck is shuffled. Drawing it
+  can be undone, unless its effects reveal something.
+- Turning over any face-down card is a revelation, even if it has been seen before or could have
+  been worked out, as the last card of a deck can.
+- Players can only move a card that's in a hand or a discard pile.
+- A draw or a peek of more cards than the deck has is refused. Discards never go back by themselves.
+- Effects never refuse a move. A draw from an empty deck says so. Opening an open envelope,
+  discarding a card that's in no hand and destroying a destroyed card do nothing.
+- An effect destroys a card wherever it is, even in a sealed envelope. If it was face down, it's
+  shown.
+- A card's effects happen each time it's drawn, but only once in the chain that one draw or envelope
+  sets off. A peek doesn't set them off, and nor does finding the card in an envelope.
+- A card's effects are printed with its text, so they show the names of the cards that they mention.
+- An envelope that adds cards to a deck shuffles that deck, even one that started in order.
+- A card that hasn't been seen gets the same answer as one that doesn't exist.
+- A campaign keeps its own copy of the definitions, so later edits to the file don't reach it.
+- The publisher's file can't have control characters, or a tab inside a line.
+- Each player has a one-word name, and no two differ only in case.
+- One window plays a campaign at a time. Another waits 2 seconds, and then gives up.
+- Play starts by saving, so it needs a disk that can be written. If a save fails, the program shows
+  nothing and exits, and the next start says which move was the last.
+- `ok` isn't a move, so undo ignores it. `quit` doesn't count as `ok`.
