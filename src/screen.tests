@@ -72,3 +72,111 @@ test "an envelope can only be read once it's open" {
     """
   expect view(campaign, :envelope(letter)) == "The letter envelope says:\n  | Dear all,\n"
 }
+
+test "a locked envelope shows only its label, until an effect opens it" {
+  var campaign = Campaign.new(
+    setup_of("deck d\ncard a: A\nthen open letter\nlocked envelope letter: Wait.\n> Dear all,"),
+    [1],
+  )
+  campaign.play(:peek(deck, 1))
+  expect view(campaign, :envelope(letter)) == "Envelope letter: locked. Wait.\n"
+  expect view(campaign, :overview).contains("\nEnvelope letter: locked. Wait.\nDestroyed")
+  campaign.play(:draw(ann, deck, 1))
+  expect view(campaign, :envelope(letter)) == "The letter envelope says:\n  | Dear all,\n"
+  expect view(campaign, :overview).contains("\nEnvelope letter: opened\nDestroyed")
+}
+
+test "a card is shown and repeated with its text, however it's turned over" {
+  file = """
+    deck d in order
+    card a: Anchor
+      > It's heavy.
+      > It's rusty.
+      then open letter
+      then destroy b
+      then draw d
+    card b: Bell
+      > It's cracked.
+      then shuffle d
+    locked envelope letter: Wait.
+      > Dear all,
+      then discard a
+    card c for d: Crab
+      > It pinches.
+      then reshuffle d
+    """
+  var campaign = Campaign.new(setup_of(file), [1])
+  campaign.play(:draw(bo, deck, 1))
+  shown = """
+    Bo draws Anchor [a].
+      | It's heavy.
+      | It's rusty.
+      | When drawn: open letter, destroy b, draw from d.
+    Bo opens the letter envelope.
+      | Dear all,
+      | When opened: discard a.
+    Bo finds Crab [c].
+      | It pinches.
+      | When drawn: reshuffle d.
+    Anchor [a] is discarded.
+    Bell [b] is searched out and destroyed.
+      | It's cracked.
+      | When drawn: shuffle d.
+    The d deck is empty, so nothing is drawn.
+
+    """
+  expect in_full(campaign.setup, campaign.history[0]) == shown
+  expect welcome(campaign) == """
+    T. Type help for the commands.
+    You may have missed this. Type ok once everyone has read it.
+    {shown}Your last move was number 1: Bo draws Anchor [a].
+
+    """
+  expect view(campaign, :seen) == """
+    You have seen 3 cards.
+      Anchor [a] is in the d discard pile.
+      Crab [c] is in Bo's hand.
+      Bell [b] is destroyed.
+
+    """
+}
+
+test "what turns no card over takes one line" {
+  (event, line): (Event, Str) = each(
+    (:discarded(a), "Anchor [a] is discarded."),
+    (:destroyed(a), "Anchor [a] is destroyed."),
+    (:received(bo, a), "Bo takes Anchor [a]."),
+    (:put_back(a, :top), "Anchor [a] goes on the top of its deck."),
+    (:effects_skipped(a), "Anchor [a] has already had its effect."),
+    (:shuffled(deck), "The d deck is shuffled."),
+    (:reshuffled(deck), "The d deck is shuffled with its discards."),
+    (:added(deck, 2), "The d deck gains 2 cards, unseen, and is shuffled."),
+  )
+  turn = Turn { events: [event], is_revelation: false }
+  expect in_full(new_campaign().setup, turn) == "{line}\n"
+}
+
+test "a refusal gives its reason, and nothing more" {
+  (reason, line): (Refusal, Str) = each(
+    (:too_few_cards(deck, 4), "The d deck has 4 cards."),
+    (:not_in_play(a), "Anchor [a] isn't in a hand or a discard pile."),
+    (:destroyed(a), "Anchor [a] has left play forever."),
+    (:already_there(a), "Anchor [a] is there already."),
+    (:already_open(letter), "The letter envelope is open already."),
+    (:locked(letter), "The letter envelope is locked. The game will open it."),
+  )
+  expect refusal(new_campaign().setup, reason) == "{line}\n"
+}
+
+test "a line that's misread gets a hint, which names no card" {
+  (reason, line): (Misreading, Str) = each(
+    (:unknown_verb, "That isn't a command. Type help for a list."),
+    (:usage(:peek), "Type it as: peek DECK [COUNT]"),
+    (:bad_count, "That isn't a number of cards."),
+    (:unknown_player, "There's no such player. The players are Ann, Bo."),
+    (:unknown_deck, "There's no such deck. Type table for a list."),
+    (:unknown_envelope, "There's no such envelope. Type table for a list."),
+    (:unseen_card, "You haven't seen a card by that name. A card's name is in [brackets]."),
+  )
+  expect misreading(new_campaign().setup, reason) == "{line}\n"
+}
