@@ -141,6 +141,44 @@ test "every restart repeats each reveal in full, until the players say ok" with 
   })
 }
 
+type WayOut = end_of_input | quit | ctrl_c | hang_up | terminate | kill
+
+test "no way of leaving a sitting counts as ok, at a terminal or in a pipe" with scenarios {
+  (way_out, has_terminal) = (each(WayOut.all), each(true, false))
+  with_game(() => {
+    process = start_command("play game", has_terminal: has_terminal)
+    type_line(process, "draw ann plot", "Look up.")
+    match way_out {
+      :end_of_input => process.close_input()
+      :quit => process.type_text("quit\n")
+      :ctrl_c => process.signal(:int)
+      :hang_up => process.signal(:hup)
+      :terminate => process.signal(:term)
+      :kill => process.signal(:kill)
+    }
+
+    expect process.wait_for_exit(1s) is not none
+    expect play("").starts_with("{welcome}{missed}Ann draws Omen [omen].\n  | Look up.\n")
+  })
+}
+
+test "at a terminal, the prompt asks for ok until it's typed" with scenarios {
+  with_game(() => {
+    result = run_command("play game", input: "peek plot\n\nokay\nok\n", has_terminal: true)
+    asking = "(ok when read) > "
+    expect result == CommandResult {
+      stdout: """
+        {welcome}> You peek at Omen [omen].
+          | Look up.
+        {asking}{asking}That isn't a command. Type help for a list.
+        {asking}Noted. Nothing so far will be repeated.
+        >{" "}
+
+        """,
+    }
+  })
+}
+
 test "a reveal that couldn't be printed stands, and an ok that was typed ahead is ignored"
     with scenarios {
   with_game(() => {

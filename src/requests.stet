@@ -39,6 +39,9 @@ pub type Misreading =
   | unseen_card  // This also stands for a card that doesn't exist, so that guessing tells nothing.
 
 pub fn parse(campaign: Campaign, line: Str) -> Request fails Misreading {
+  // Nothing else that players type stops a reveal from being repeated.
+  claim if succeeds and result is :confirm { unicode.name_key(line).words().list() is ["ok"] }
+
   folded = unicode.name_key(line)
   words = folded.words().list()
   word = words.first() else fail Misreading.unknown_verb

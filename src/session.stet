@@ -26,6 +26,17 @@ pub fn run(saves: SaveFolder) {
   claim never uses Stdout except [show]
   claim never uses files except [SaveFolder.load, SaveFolder.save, files.read]
 
+  // The campaign only changes as the players' latest line asks. So no way of leaving counts as ok.
+  claim before requests.parse(_, line) {
+    last io.Reader.read_line(_, _) returned some(typed) and line == typed.utf8_lossy()
+  }
+
+  claim before Campaign.confirm(_) { last requests.parse(_, _) returned :confirm }
+  claim before Campaign.undo(_) { last requests.parse(_, _) returned :undo }
+  claim before Campaign.play(_, move) {
+    last requests.parse(_, _) returned :move(asked) and asked == move
+  }
+
   var campaign = saves.load()
 
   // The last run may have died between renaming its save and syncing it. If that save were shown as
