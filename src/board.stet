@@ -64,6 +64,7 @@ pub spec fn shows_nothing_new(before: Board, after: Board) -> Bool {
 
 pub fn Board.new(definitions: Definitions, take secret: Secret) -> Board {
   claim result.spots.size == definitions.cards.size
+  claim result.is_shuffled_from(secret)
 
   spots = List.filled_by(definitions.cards.size, i => {
     card = definitions.cards[i]
@@ -83,6 +84,8 @@ pub fn Board.new(definitions: Definitions, take secret: Secret) -> Board {
 
   board
 }
+
+pub spec fn Board.is_shuffled_from(self, secret: Secret) -> Bool { @secret == secret }
 
 pub spec fn Board.has(self, card: CardId) -> Bool { 0 <= Int(card) < @spots.size }
 
@@ -183,6 +186,7 @@ pub fn Board.rewind_for(self, earlier: Board) -> Rewind {
 
 pub fn Board.rewind(edit self, rewind: Rewind) {
   claim rewind.leads(old self, self)
+  claim @secret == old @secret
 
   @spots = List.filled_by(@spots.size, i => rewind.changed.get(i) else @spots[i])
   (@next_height, @shuffles) = (rewind.next_height, rewind.shuffles)

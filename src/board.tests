@@ -48,3 +48,58 @@ test "every order is about as likely, from one campaign or one shuffle to the ne
     expect counts.size == 6 and counts.all((_, count) => 150 < count < 250)
   }
 }
+
+// Two decks have 20 cards each, so two fair shuffles will never be the same.
+fn large_board(take secret: Secret, second_heading: Str = "deck e") -> Board {
+  var file = "campaign T\ndeck d\n"
+  for i in 0..40 {
+    if i == 20 { file.add("{second_heading}\n") }
+    file.add("card c{i}: C\n")
+  }
+
+  Board.new(definitions_file.parse(file), secret)
+}
+
+fn Board.second_order(self) -> List<Int> { @cards_in(:deck(DeckId(1))).map(card => Int(card) - 20) }
+
+test "each deck starts with a shuffle of its own, unless it's in order" {
+  board = large_board([1])
+  expect not board.order().is_sorted() and not board.second_order().is_sorted()
+  expect board.order() != board.second_order()
+  expect large_board([1], "deck e in order").second_order().is_sorted()
+}
+
+test "every bit of the secret changes the shuffles" {
+  var orders = Set<List<Int>>()
+  for bit in 0..256 {
+    var secret = List.filled(32, u8(0))
+    secret[bit / 8] = u8(1 << (bit % 8))
+    orders.add(large_board(secret).order())
+  }
+
+  expect orders.size == 256
+}
+
+test "knowing how one shuffle moved the cards says nothing about the next" {
+  var board = large_board([1]), rearrangements = Set<List<Int?>>()
+  for _ in 0..300 {
+    before = board.order()
+    board.shuffle(deck)
+    rearrangements.add(board.order().map(card => before.find(card)))
+  }
+
+  expect rearrangements.size == 300
+}
+
+test "any card of a large deck can be shuffled to any place" {
+  var board = large_board([1]), counts = Map<(Int, Int), Int>()
+  for _ in 0..2000 {
+    before = board.order()
+    board.shuffle(deck)
+    for to, card in board.order() {
+      counts.increment((before.find(card) else panic("a shuffle keeps its cards"), to))
+    }
+  }
+
+  expect counts.size == 400 and counts.all((_, count) => 60 < count < 140)
+}

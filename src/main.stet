@@ -45,6 +45,11 @@ fn check(file: Path) {
 }
 
 fn start(file: Path, folder: Path, players: [Text]) {
+  // Each campaign is shuffled from random bytes of its own, so no other can tell what it will draw.
+  claim before saves.create(_, campaign) {
+    last Random.bytes(32) returned secret and campaign.board.is_shuffled_from(secret)
+  }
+
   if not setup.are_good_names(players) {
     fail error.other("each player needs a one-word name of their own")
   }

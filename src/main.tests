@@ -78,6 +78,13 @@ fn type_line(process: HostProcess, line: Str, expected: Str) {
   expect becomes_true(1s, () => process.stdout().contains(expected))
 }
 
+test "a second folder doesn't tell what the first will draw" with scenarios {
+  with_game(() => {
+    expect run_command("new test.txt other Ann Bo").exit_code == 0
+    expect run_command("play other", input: "peek loot 30").stdout != play("peek loot 30")
+  })
+}
+
 test "a campaign carries on from one sitting to the next, and so does undo" with scenarios {
   with_game(() => {
     expect play("undo\ndraw ann plot\n\ndestroy omen\ngive omen bo\nquit\ndraw ann plot\n") == """

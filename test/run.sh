@@ -18,3 +18,11 @@ test "$(stat -c %a game/campaign.save)" = 600
 if echo 'open ann desk' | "$PROGRAM" play game > /dev/full 2> err; then exit 1; fi
 echo table | "$PROGRAM" play game > out
 grep -q '^Envelope desk: sealed' out
+
+# Two campaigns from one file are shuffled differently.
+{ echo 'campaign Twins'; echo 'deck d'; seq -f 'card c%g: C' 30; } > twins.txt
+for twin in first second; do
+  "$PROGRAM" new twins.txt $twin Ann > out
+  echo 'peek d 30' | "$PROGRAM" play $twin > $twin.out
+done
+if cmp -s first.out second.out; then exit 1; fi
