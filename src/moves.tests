@@ -90,6 +90,21 @@ test "an envelope opens once, and shows only the cards that go to a hand" {
   expect game.make(:open(bo, letter)) fails :already_open(_)
 }
 
+test "an envelope's cards for two decks are each shuffled into their own" {
+  var game = Game("""
+    envelope letter: Open me
+    card a into d: A
+    card b into e: B
+    card c into d: C
+    deck d
+    deck e
+    """)
+  other = DeckId(1)
+  expect game.make(:open(bo, letter)) == [:opened(bo, letter), :added(deck, 2), :added(other, 1)]
+  expect game.board.cards_in(:deck(deck)).sorted() == [a, c]
+  expect game.board.cards_in(:deck(other)) == [b]
+}
+
 test "only an effect opens a locked envelope, and a peek sets off no effect" {
   var game = Game("deck d\ncard a: A\nthen open letter\nlocked envelope letter: Wait")
   expect game.make(:open(ann, letter)) fails :locked(_)

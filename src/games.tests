@@ -1,0 +1,79 @@
+// Random campaigns, and random moves in them. They have several decks and envelopes, and most of
+// the moves are allowed, so that a game goes deep.
+import random { Rng }
+import ./board { Board }
+import ./definitions {
+  Card, CardId, Deck, DeckId, Definitions, Effect, Envelope, EnvelopeId, Face, Sealed,
+}
+import ./moves { Move }
+import ./setup { PlayerId, Setup }
+
+const deck_count = 3
+const envelope_count = 3
+const card_count = 24
+
+// No title or text is a part of another, so a test can look for one on the screen.
+pub fn random_setup(edit rng: Rng) -> Setup {
+  var definitions = Definitions { title: "T" }
+  for i in 0..deck_count {
+    definitions.decks.push(Deck { name: "d{i}", starts_shuffled: rng.chance(0.7) })
+  }
+
+  for i in 0..envelope_count {
+    face = random_face(edit rng, "Letter {i}.")
+    is_locked = rng.chance(0.5)
+    definitions.envelopes.push(Envelope { name: "e{i}", label: "Label {i}.", is_locked, face })
+  }
+
+  for i in 0..card_count {
+    face = random_face(edit rng, "Text {i}.")
+    var card = Card { name: "c{i}", title: "Title {i}!", deck: random_deck(edit rng), face }
+    if rng.chance(0.4) {
+      envelope = random_envelope(edit rng)
+      card.sealed = Sealed { envelope, destination: if rng.chance(0.3) { :hand } else { :deck } }
+    }
+
+    definitions.cards.push(card)
+  }
+
+  Setup { definitions, players: ["Ann", "Bo"] }
+}
+
+pub fn random_face(edit rng: Rng, text: Str) -> Face {
+  var face = Face { lines: [text] }
+  while rng.chance(0.45) { face.effects.push(random_effect(edit rng)) }
+  face
+}
+
+fn random_effect(edit rng: Rng) -> Effect {
+  match rng.below(6) {
+    0 => :draw(random_deck(edit rng))
+    1 => :open(random_envelope(edit rng))
+    2 => :discard(CardId(rng.below(card_count)))
+    3 => :destroy(CardId(rng.below(card_count)))
+    4 => :shuffle(random_deck(edit rng))
+    else => :reshuffle(random_deck(edit rng))
+  }
+}
+
+// A move only names a card that has been seen, as a typed one does.
+pub fn random_move(edit rng: Rng, board: Board) -> Move {
+  (player, deck) = (PlayerId(rng.below(2)), random_deck(edit rng))
+  card = rng.choice(board.seen.keys()) else return :draw(player, deck, 1)
+  count = if rng.chance(0.7) { 1 } else { rng.between(2, 5) }
+  match rng.below(14) {
+    0..=2 => :draw(player, deck, count)
+    3 | 4 => :peek(deck, count)
+    5 | 6 => :discard(card)
+    7 => :destroy(card)
+    8 => :give(card, player)
+    9 | 10 => :put_back(card, if rng.chance(0.5) { :top } else { :bottom })
+    11 => if rng.chance(0.5) { :shuffle(deck) } else { :reshuffle(deck) }
+    12 => :reshuffle(deck)
+    else => :open(player, random_envelope(edit rng))
+  }
+}
+
+fn random_deck(edit rng: Rng) -> DeckId { DeckId(rng.below(deck_count)) }
+
+fn random_envelope(edit rng: Rng) -> EnvelopeId { EnvelopeId(rng.below(envelope_count)) }
