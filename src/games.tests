@@ -74,6 +74,22 @@ pub fn random_move(edit rng: Rng, board: Board) -> Move {
   }
 }
 
+// The line that a player would type for the move.
+pub fn line_for(setup: Setup, move: Move) -> Text {
+  definitions = setup.definitions
+  match move {
+    :draw(player, deck, count) => "draw {setup.players[player]} {setup.deck_name(deck)} {count}"
+    :peek(deck, count) => "peek {setup.deck_name(deck)} {count}"
+    :discard(card) => "discard {definitions.cards[card].name}"
+    :destroy(card) => "destroy {definitions.cards[card].name}"
+    :give(card, player) => "give {definitions.cards[card].name} {setup.players[player]}"
+    :put_back(card, end) => "return {definitions.cards[card].name} {end.name}"
+    :shuffle(deck) => "shuffle {setup.deck_name(deck)}"
+    :reshuffle(deck) => "reshuffle {setup.deck_name(deck)}"
+    :open(player, envelope) => "open {setup.players[player]} {setup.envelope_name(envelope)}"
+  }
+}
+
 fn random_deck(edit rng: Rng) -> DeckId { DeckId(rng.below(deck_count)) }
 
 fn random_envelope(edit rng: Rng) -> EnvelopeId { EnvelopeId(rng.below(envelope_count)) }

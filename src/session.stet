@@ -94,9 +94,11 @@ fn save(saves: SaveFolder, campaign: Campaign) {
   }
 }
 
-fn show(campaign: Campaign, reply: Reply) {
+fn show(campaign: Campaign, reply: Reply) { io.write_stdout(wording(campaign, reply)) }
+
+fn wording(campaign: Campaign, reply: Reply) -> Text {
   setup = campaign.setup
-  io.write_stdout(match reply {
+  match reply {
     :welcome => screen.welcome(campaign)
     :prompt => screen.prompt(campaign)
     :end_of_prompt => "\n"
@@ -107,5 +109,5 @@ fn show(campaign: Campaign, reply: Reply) {
     :misread(reason) => screen.misreading(setup, reason)
     :refused(reason) => screen.refusal(setup, reason)
     :undo_refused(reason) => screen.undo_refusal(reason)
-  })
+  }
 }

@@ -1,0 +1,121 @@
+// These tests type lines into random games, and look at nothing but the words that come back.
+import random { Rng }
+import system { FakeDisk }
+import ./definitions { Card, CardId, DeckId, EnvelopeId, Sealed }
+import ./games { line_for, random_face, random_move, random_setup }
+import ./setup { Setup }
+
+with Fs, Disk, FileInfo, FileControl = FakeDisk.new()
+
+fn new_folder() -> SaveFolder {
+  io.make_folders("game")
+  saves.open("game")
+}
+
+fn answer(folder: SaveFolder, edit campaign: Campaign, line: Str) -> Text {
+  reply = respond(folder, edit campaign, line) else panic("nobody types quit")
+  wording(campaign, reply)
+}
+
+fn random_line(edit rng: Rng, campaign: Campaign) -> Text {
+  match rng.below(20) {
+    0 | 1 => "undo"
+    2 => "ok"
+    3 => "{rng.choice(["card", "discard", "destroy"]) else "card"} c{rng.below(30)}"
+    else => line_for(campaign.setup, random_move(edit rng, campaign.board))
+  }
+}
+
+// All that the players can get onto the screen without making a move.
+fn look_around(campaign: Campaign) -> Text {
+  var views: List<View> = [:overview, :seen, :history, :help]
+  for card in campaign.board.seen { views.push(:card(card)) }
+  for id: EnvelopeId, _ in campaign.setup.definitions.envelopes { views.push(:envelope(id)) }
+  replies: List<Reply> = [:welcome, :prompt]
+  (replies + views.map(view => :view(view))).map(reply => wording(campaign, reply)).join("")
+}
+
+// The same box as seen from outside, with some other cards and letters in it.
+fn other_edition(edit rng: Rng, setup: Setup) -> Setup {
+  var other = copy setup
+  for i, edit card in other.definitions.cards {
+    if rng.chance(0.15) {
+      (card.name, card.title, card.face) = ("x{i}", "Other", random_face(edit rng, "Other"))
+    }
+  }
+
+  for id: EnvelopeId, edit envelope in other.definitions.envelopes {
+    if rng.chance(0.3) { envelope.face = random_face(edit rng, "Other") }
+  }
+
+  sealed = Sealed { envelope: EnvelopeId(0), destination: :deck }
+  other.definitions.cards.push(Card { name: "c29", title: "Extra", deck: DeckId(0), sealed })
+  other
+}
+
+// Two tables differ in their shuffles, their cards and their letters. A revelation that would tell
+// them apart is skipped at both, so the differences stay hidden, and nothing else may show them.
+test "only a revelation can tell two tables with different secrets apart" (seed: u32) {
+  var rng = random.new(seed)
+  (folder, setup) = (new_folder(), random_setup(edit rng))
+  var left = Campaign.new(setup, rng.bytes(32))
+  var right = Campaign.new(other_edition(edit rng, setup), rng.bytes(32))
+  for _ in 0..100 {
+    expect look_around(left) == look_around(right)
+    line = random_line(edit rng, left)
+    before = (copy left, copy right)
+    if answer(folder, edit left, line) != answer(folder, edit right, line) {
+      expect has_revealed(before.0, left) and has_revealed(before.1, right)
+      (left, right) = before
+    }
+  }
+}
+
+// A move was made, and it can't be taken back.
+fn has_revealed(before: Campaign, after: Campaign) -> Bool {
+  var undone = copy after
+  _ = undone.undo() catch _ { return after.history.size == before.history.size + 1 }
+  false
+}
+
+test "a card or a letter is first shown whole, by a revelation that restarts repeat until ok" (
+  seed: u32,
+) {
+  var rng = random.new(seed)
+  folder = new_folder()
+  var campaign = Campaign.new(random_setup(edit rng), rng.bytes(32))
+  var all_revealed = "", unconfirmed = ""
+  folder.save(campaign)
+  for _ in 0..60 {
+    line = random_line(edit rng, campaign)
+    before = copy campaign
+    shown = answer(folder, edit campaign, line)
+    if line == "ok" { unconfirmed.clear() }
+    if has_revealed(before, campaign) {
+      all_revealed.add(shown)
+      unconfirmed.add(shown)
+    }
+
+    campaign = folder.load()
+    expect repeated_in(wording(campaign, :welcome)) == unconfirmed
+    expect_only_seen(campaign, all_revealed)
+    expect_only_seen(campaign, all_revealed + shown + look_around(campaign))
+  }
+}
+
+fn repeated_in(welcome: Str) -> Text {
+  (_, some(rest)) = welcome.cut_text("Type ok once everyone has read it.\n") else return ""
+  rest.cut_text("Your last move").0
+}
+
+// The text has the words of every card and letter that was revealed, and of no other.
+fn expect_only_seen(campaign: Campaign, text: Str) {
+  for id: CardId, card in campaign.setup.definitions.cards {
+    expect text.contains(card.title) == campaign.board.seen.has(id)
+    expect text.contains(card.face.lines[0]) == campaign.board.seen.has(id)
+  }
+
+  for id: EnvelopeId, envelope in campaign.setup.definitions.envelopes {
+    expect text.contains(envelope.face.lines[0]) == campaign.board.opened.has(id)
+  }
+}
