@@ -2,7 +2,7 @@
 import bytes { Bytes }
 import random
 import sha256
-import ./definitions { CardId, DeckId, Definitions, EnvelopeId }
+import ./definitions { Card, CardId, DeckId, Definitions, EnvelopeId }
 import ./setup { PlayerId }
 
 pub type Pile =
@@ -62,8 +62,19 @@ pub spec fn shows_nothing_new(before: Board, after: Board) -> Bool {
     }
 }
 
+// No card is in another deck than its own, or in another deck's discard pile.
+pub spec fn Board.is_sorted_out(self, definitions: Definitions) -> Bool {
+  @spots.size == definitions.cards.size
+    and every i, spot in @spots { spot.suits(definitions.cards[i]) }
+}
+
+pub spec fn Spot.suits(self, card: Card) -> Bool {
+  if @pile is :deck(deck) | :discards(deck) { deck == card.deck }
+}
+
 pub fn Board.new(definitions: Definitions, take secret: Secret) -> Board {
   claim result.spots.size == definitions.cards.size
+  claim result.is_sorted_out(definitions)
   claim result.is_shuffled_from(secret)
 
   spots = List.filled_by(definitions.cards.size, i => {
@@ -133,8 +144,23 @@ pub fn Board.put(edit self, card: CardId, pile: Pile, end: End = :top) {
 pub fn Board.shuffle_in(edit self, cards: [CardId], deck: DeckId) {
   proved require every card in cards { @has(card) and @spot(card).pile is not :destroyed }
   claim @revelations == old @revelations
+  claim every i in 0..@spots.size {
+    @spots[i].pile
+      == if cards.any(card => Int(card) == i) { :deck(deck) } else { (old @spots)[i].pile }
+  }
 
-  for card in cards { @spots[Int(card)].pile = :deck(deck) }
+  for done, card in cards {
+    invariant every i in 0..@spots.size {
+      @spots[i].pile
+        == if cards[..done].any(moved => Int(moved) == i) {
+          :deck(deck)
+        } else {
+          (old @spots)[i].pile
+        }
+    }
+
+    @spots[Int(card)].pile = :deck(deck)
+  }
 
   @shuffle(deck)
 }
@@ -168,8 +194,15 @@ pub spec fn Rewind.leads(self, from: Board, to: Board) -> Bool {
     and to.shuffles == @shuffles
 }
 
+pub spec fn Rewind.is_sorted_out(self, definitions: Definitions) -> Bool {
+  every i, spot in @changed {
+    0 <= i < definitions.cards.size and spot.suits(definitions.cards[i])
+  }
+}
+
 pub fn Board.rewind_for(self, earlier: Board) -> Rewind {
   proved require earlier.spots.size == @spots.size
+  claim every i, spot in result.changed { 0 <= i < @spots.size and spot == earlier.spots[i] }
   claim result.leads(self, earlier)
 
   var changed = Map<Int, Spot>()

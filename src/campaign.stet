@@ -19,6 +19,10 @@ pub type Campaign {
   claim every i in @history.size - @rewinds.size..@history.size { not @history[i].is_revelation }
   claim @rewinds.size == @history.size or @history[@history.size - @rewinds.size - 1].is_revelation
 
+  // Each card stays with its own deck, and no undo will change that.
+  claim @board.is_sorted_out(@setup.definitions)
+  claim every rewind in @rewinds { rewind.is_sorted_out(@setup.definitions) }
+
   claim every method { keeps_revelations(old self, self) }
   claim every method except [undo] { keeps_destroyed(old @board, @board) }
   claim every method except [confirm] { (old @unconfirmed).is_prefix_of(@unconfirmed) }
@@ -37,8 +41,6 @@ pub spec fn keeps_revelations(before: Campaign, after: Campaign) -> Bool {
 pub type UndoRefusal = no_moves | revealed
 
 pub fn Campaign.new(take setup: Setup, take secret: Secret) -> Campaign {
-  claim result.board.spots.size == result.setup.definitions.cards.size
-
   board = Board.new(setup.definitions, secret)
   Campaign { setup, board }
 }

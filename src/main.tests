@@ -108,6 +108,18 @@ test "a campaign carries on from one sitting to the next, and so does undo" with
   })
 }
 
+// An earlier build made this save of the sample, and printed this for the lines below.
+const earlier_save: [u8] = embed "../test/golden/earlier.save"
+const earlier_output: [u8] = embed "../test/golden/earlier.txt"
+
+test "a campaign from an earlier build carries on, with the same cards to come" with scenarios {
+  on_machine(() => {
+    write_file("game/campaign.save", earlier_save)
+    lines = "undo\nundo\nshuffle nights\npeek nights 7\npeek gear 2\ntable\nhistory\n"
+    expect play(lines).bytes == earlier_output
+  })
+}
+
 test "a second window is turned away until the first has died" with scenarios {
   with_game(() => {
     first = start_command("play game", has_terminal: true)

@@ -1,6 +1,6 @@
 // The moves that players can make, and what each does to the board.
-import ./board { Board, End, can_follow }
-import ./definitions { CardId, DeckId, Definitions, Effect, EnvelopeId }
+import ./board { Board, End, Pile, can_follow }
+import ./definitions { Card, CardId, DeckId, Definitions, Effect, EnvelopeId }
 import ./setup { PlayerId }
 
 pub type Count = Int where it >= 1
@@ -92,9 +92,11 @@ pub fn refusal(definitions: Definitions, board: Board, move: Move) -> Refusal? {
 // Makes the move with all of its consequences, and returns what the players are to be told.
 pub fn make(definitions: Definitions, edit board: Board, move: Move) -> List<Event> fails Refusal
     uses nothing {
+  proved require board.is_sorted_out(definitions)
   claim fails == (refusal(definitions, old board, move) is not none)
   claim if fails { identical(board, old board) }
   claim if succeeds { is_fair(old board, board, result) }
+  claim board.is_sorted_out(definitions)
 
   if refusal(definitions, board, move) is some(reason) { fail reason }
   match move {
@@ -124,7 +126,9 @@ fn draw(
   deck: DeckId,
   count: Count,
 ) -> List<Event> {
+  proved require board.is_sorted_out(definitions)
   claim is_fair(old board, board, result)
+  claim board.is_sorted_out(definitions)
 
   var events = List<Event>()
   for _ in 0..count {
@@ -143,12 +147,15 @@ fn resolve(
   player: PlayerId,
   first: Effect,
 ) -> List<Event> {
+  proved require board.is_sorted_out(definitions)
   claim is_fair(old board, board, result)
+  claim board.is_sorted_out(definitions)
 
   var pending: List<Effect> = [first]
   var drawn = Set<CardId>(), events = List<Event>()
   while pending.pop() is some(effect) {
     invariant is_fair(old board, board, events)
+    invariant board.is_sorted_out(definitions)
 
     match effect {
       :draw(deck) => if board.cards_in(:deck(deck)).first() is some(card) {
@@ -188,14 +195,42 @@ fn open(
   player: PlayerId,
   envelope: EnvelopeId,
 ) -> List<Event> {
+  proved require board.is_sorted_out(definitions)
   claim can_follow(old board, board) and board.revelations > old board.revelations
+
+  claim board.is_sorted_out(definitions)
+
+  // The envelope is emptied, each card to the place that's printed for it, and no other card moves.
+  claim every card: CardId {
+    if board.has(card) {
+      was = (old board).spot(card).pile
+      board.spot(card).pile
+        == if was == :envelope(envelope) {
+          destination(definitions.cards[card], player)
+        } else {
+          was
+        }
+    }
+  }
 
   board.break_seal(envelope)
   var events: List<Event> = [:opened(player, envelope)]
   var decks = Set<DeckId>()
   contents = board.cards_in(:envelope(envelope))
-  for card in contents {
+  for done, card in contents {
     invariant every other in contents { board.spot(other).pile is not :destroyed }
+    invariant board.is_sorted_out(definitions)
+    invariant every other in contents[..done] {
+      if is_for_deck(definitions.cards[other]) { decks.has(definitions.cards[other].deck) }
+    }
+
+    invariant every other: CardId {
+      if board.has(other) {
+        is_found = contents[..done].has(other) and not is_for_deck(definitions.cards[other])
+        board.spot(other).pile
+          == if is_found { :hand(player) } else { (old board).spot(other).pile }
+      }
+    }
 
     printed = definitions.cards[card]
     if printed.sealed is some(sealed) and sealed.destination is :deck {
@@ -208,13 +243,34 @@ fn open(
 
   for deck in decks {
     invariant can_follow(old board, board) and board.revelations > old board.revelations
+    invariant board.is_sorted_out(definitions)
+    invariant every card: CardId {
+      if board.has(card) {
+        (was, printed) = ((old board).spot(card).pile, definitions.cards[card])
+        stays = was != :envelope(envelope) or (is_for_deck(printed) and _rest.has(printed.deck))
+        board.spot(card).pile == if stays { was } else { destination(printed, player) }
+      }
+    }
 
     cards = board.cards_in(:envelope(envelope)).filter(card => definitions.cards[card].deck == deck)
+    prove every card: CardId {
+      cards.has(card)
+        == (board.has(card)
+          and board.spot(card).pile == :envelope(envelope)
+          and definitions.cards[card].deck == deck)
+    }
+
     board.shuffle_in(cards, deck)
     events.push(:added(deck, cards.size))
   }
 
   events
+}
+
+spec fn is_for_deck(card: Card) -> Bool { card.sealed?.destination == :deck }
+
+spec fn destination(card: Card, opener: PlayerId) -> Pile {
+  if is_for_deck(card) { :deck(card.deck) } else { :hand(opener) }
 }
 
 fn peek(edit board: Board, deck: DeckId, count: Count) -> List<Event> {
