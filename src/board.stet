@@ -34,9 +34,19 @@ pub type Board {
   shuffles: Int = 0,
   secret: Secret,
 }
+  claim every i, spot in @spots { spot.agrees_with(@seen, i) }
   claim every method except [rewind] { can_follow(old self, self) }
 
 pub Board is Bytes
+
+// A card that's face up has been seen, and only decks and envelopes hold any that are face down.
+pub spec fn Spot.agrees_with(self, seen: Set<CardId>, card: Int) -> Bool {
+  if @is_face_up {
+    u32.of(card) is some(id) and seen.has(CardId(id))
+  } else {
+    @pile is :deck(_) | :envelope(_)
+  }
+}
 
 // What no run of moves can do.
 pub spec fn can_follow(before: Board, after: Board) -> Bool {
@@ -44,6 +54,7 @@ pub spec fn can_follow(before: Board, after: Board) -> Bool {
     and after.secret == before.secret
     and keeps_destroyed(before, after)
     and (every card in before.seen { after.seen.has(card) })
+    and (every envelope in before.opened { after.opened.has(envelope) })
     and after.revelations >= before.revelations
     and (after.revelations > before.revelations or shows_nothing_new(before, after))
 }
@@ -200,6 +211,10 @@ pub spec fn Rewind.is_sorted_out(self, definitions: Definitions) -> Bool {
   }
 }
 
+pub spec fn Rewind.agrees_with(self, seen: Set<CardId>) -> Bool {
+  every i, spot in @changed { spot.agrees_with(seen, i) }
+}
+
 pub fn Board.rewind_for(self, earlier: Board) -> Rewind {
   proved require earlier.spots.size == @spots.size
   claim every i, spot in result.changed { 0 <= i < @spots.size and spot == earlier.spots[i] }
@@ -218,6 +233,7 @@ pub fn Board.rewind_for(self, earlier: Board) -> Rewind {
 }
 
 pub fn Board.rewind(edit self, rewind: Rewind) {
+  proved require rewind.agrees_with(@seen)
   claim rewind.leads(old self, self)
   claim @secret == old @secret
 

@@ -7,6 +7,10 @@ import ./setup { Setup }
 // A move that was made, as the players were told of it.
 pub data Turn { events: List<Event>, is_revelation: Bool }
 
+pub spec fn Turn.is_public(self, board: Board) -> Bool {
+  every event in @events { event.is_public(board) }
+}
+
 pub type Campaign {
   pub readonly setup: Setup,
   pub readonly board: Board,
@@ -22,6 +26,11 @@ pub type Campaign {
   // Each card stays with its own deck, and no undo will change that.
   claim @board.is_sorted_out(@setup.definitions)
   claim every rewind in @rewinds { rewind.is_sorted_out(@setup.definitions) }
+
+  // What's told again, or turned face up again by an undo, has been shown before.
+  claim every turn in @history { turn.is_public(@board) }
+  claim every turn in @unconfirmed { turn.is_public(@board) }
+  claim every rewind in @rewinds { rewind.agrees_with(@board.seen) }
 
   claim every method { keeps_revelations(old self, self) }
   claim every method except [undo] { keeps_destroyed(old @board, @board) }
@@ -54,6 +63,10 @@ pub fn Campaign.play(edit self, move: Move) fails moves.Refusal uses nothing {
       and (turn.is_revelation or every event in turn.events { event.is_old_news(old @board) })
       and @unconfirmed
         == if turn.is_revelation { old @unconfirmed + [turn] } else { old @unconfirmed }
+  }
+
+  claim if succeeds and move.is_tidying() {
+    @history.last() is some(turn) and not turn.is_revelation
   }
 
   before = copy @board

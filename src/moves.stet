@@ -16,6 +16,9 @@ pub type Move =
   | reshuffle(DeckId)
   | open(PlayerId, EnvelopeId)
 
+// The move only rearranges cards, so a mistake in it can always be taken back.
+pub spec fn Move.is_tidying(self) -> Bool { self is not :draw(_, _, _) | :peek(_, _) | :open(_, _) }
+
 // Something that the players are told. A move has one or more.
 pub type Event =
   | drew(PlayerId, CardId)
@@ -49,10 +52,17 @@ pub spec fn Event.is_old_news(self, board: Board) -> Bool {
     and if @card() is some(card) { board.has(card) and board.spot(card).is_face_up }
 }
 
+// The event names only what the players have been shown, so it's safe to tell again.
+pub spec fn Event.is_public(self, board: Board) -> Bool {
+  (if @card() is some(card) { board.seen.has(card) })
+    and if self is :opened(_, envelope) { board.opened.has(envelope) }
+}
+
 // The moves in between kept the board's rules, and they count as a revelation if they told any
 // news.
 pub spec fn is_fair(before: Board, after: Board, events: [Event]) -> Bool {
   can_follow(before, after)
+    and (every event in events { event.is_public(after) })
     and if after.revelations == before.revelations {
       every event in events { event.is_old_news(before) }
     }
@@ -96,6 +106,7 @@ pub fn make(definitions: Definitions, edit board: Board, move: Move) -> List<Eve
   claim fails == (refusal(definitions, old board, move) is not none)
   claim if fails { identical(board, old board) }
   claim if succeeds { is_fair(old board, board, result) }
+  claim if move.is_tidying() { board.revelations == old board.revelations }
   claim board.is_sorted_out(definitions)
 
   if refusal(definitions, board, move) is some(reason) { fail reason }
@@ -200,6 +211,8 @@ fn open(
 
   claim board.is_sorted_out(definitions)
 
+  claim every event in result { event.is_public(board) }
+
   // The envelope is emptied, each card to the place that's printed for it, and no other card moves.
   claim every card: CardId {
     if board.has(card) {
@@ -220,6 +233,7 @@ fn open(
   for done, card in contents {
     invariant every other in contents { board.spot(other).pile is not :destroyed }
     invariant board.is_sorted_out(definitions)
+    invariant every event in events { event.is_public(board) }
     invariant every other in contents[..done] {
       if is_for_deck(definitions.cards[other]) { decks.has(definitions.cards[other].deck) }
     }
@@ -244,6 +258,7 @@ fn open(
   for deck in decks {
     invariant can_follow(old board, board) and board.revelations > old board.revelations
     invariant board.is_sorted_out(definitions)
+    invariant every event in events { event.is_public(board) }
     invariant every card: CardId {
       if board.has(card) {
         (was, printed) = ((old board).spot(card).pile, definitions.cards[card])
