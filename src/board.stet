@@ -129,6 +129,17 @@ pub fn Board.cards_in(self, pile: Pile) -> List<CardId> {
   cards
 }
 
+// The pile as the players see it, from the top down, with none for each card that's face down.
+pub fn Board.in_sight(self, pile: Pile) -> List<CardId?> {
+  claim every place in result {
+    if place is some(card) { @seen.has(card) and @spot(card).is_face_up }
+  }
+
+  claim result.size == @cards_in(pile).size
+
+  @cards_in(pile).map(card => if @spot(card).is_face_up { card } else { none })
+}
+
 pub fn Board.turn_over(edit self, card: CardId) {
   if @spot(card).is_face_up { return }
   @spots[Int(card)].is_face_up = true

@@ -1,9 +1,13 @@
 // Words what the players are shown. A function that returns Text ends each line with a newline.
+// A proof can't line up two runs of a loop, so the screen builds its lists by map or filled_by.
+part proofs/screen
+
 import ./board { Pile }
 import ./campaign { Campaign, Turn, UndoRefusal }
 import ./definitions { CardId, DeckId, Effect, EnvelopeId, Face }
 import ./moves { Event, Refusal }
 import ./requests { Misreading, Verb, View }
+import ./secrecy { look_alike }
 import ./setup { PlayerId, Setup }
 
 // The last move is there for players who were cut off, and can't tell whether it was saved.
@@ -12,7 +16,7 @@ pub fn welcome(campaign: Campaign) -> Text {
   var text = "{setup.definitions.title}. Type help for the commands.\n"
   if not campaign.unconfirmed.is_empty() {
     text.add("You may have missed this. Type ok once everyone has read it.\n")
-    for turn in campaign.unconfirmed { text.add(in_full(setup, turn)) }
+    text.add(campaign.unconfirmed.map(turn => in_full(setup, turn)).join(""))
   }
 
   if campaign.history.last() is some(turn) {
@@ -115,36 +119,37 @@ pub fn view(campaign: Campaign, which: View) -> Text {
 }
 
 fn overview(campaign: Campaign) -> Text {
-  setup = campaign.setup
-  var text = ""
-  for id: DeckId, deck in setup.definitions.decks {
-    text.add("Deck {deck.name}: {contents(campaign, :deck(id))}\n")
-    if not campaign.board.cards_in(:discards(id)).is_empty() {
-      text.add("  Discards: {contents(campaign, :discards(id))}\n")
-    }
-  }
-
-  for id: PlayerId, name in setup.players {
-    text.add("{name} holds: {contents(campaign, :hand(id))}\n")
-  }
-
-  for id: EnvelopeId, _ in setup.definitions.envelopes {
-    text.add("{envelope_outside(campaign, id)}\n")
-  }
-
-  text + "Destroyed: {contents(campaign, :destroyed)}\n"
+  Setup { definitions, players } = campaign.setup
+  decks = List.filled_by(definitions.decks.size, i => deck_lines(campaign, DeckId(i)))
+  hands = List.filled_by(
+    players.size,
+    i => "{players[i]} holds: {contents(campaign, :hand(PlayerId(i)))}\n",
+  )
+  envelopes =
+    List.filled_by(definitions.envelopes.size, i => "{envelope_outside(campaign, EnvelopeId(i))}\n")
+  "{decks.join("")}{hands.join("")}{envelopes.join("")}Destroyed: {contents(campaign, :destroyed)}\n"
 }
 
-// Lists a pile from the top, with just a count for each run of face-down cards.
+fn deck_lines(campaign: Campaign, deck: DeckId) -> Text {
+  line = "Deck {campaign.setup.deck_name(deck)}: {contents(campaign, :deck(deck))}\n"
+  if campaign.board.in_sight(:discards(deck)).is_empty() { return line }
+  "{line}  Discards: {contents(campaign, :discards(deck))}\n"
+}
+
 fn contents(campaign: Campaign, pile: Pile) -> Text {
-  cards = campaign.board.cards_in(pile)
-  if cards.is_empty() { return "nothing" }
+  places = campaign.board.in_sight(pile)
+  listing(places.map(place => place.map(card => campaign.setup.card_label(card))))
+}
+
+// Lists the cards by their labels, with just a count for each run of face-down ones.
+fn listing(labels: [Text?]) -> Text {
+  if labels.is_empty() { return "nothing" }
   var parts = List<Text>()
-  for run in cards.chunks_by(card => campaign.board.spot(card).is_face_up) {
-    if campaign.board.spot(run[0]).is_face_up {
-      parts.append(run.map(card => campaign.setup.card_label(card)))
-    } else {
+  for run in labels.chunks_by(label => label is none) {
+    if run[0] is none {
       parts.push("{card_count(run.size)} face down")
+    } else {
+      parts.append(run.filter_map(label => label))
     }
   }
 
@@ -177,14 +182,15 @@ fn seen(campaign: Campaign) -> Text {
 }
 
 fn history(campaign: Campaign) -> Text {
-  var text = ""
-  for index, turn in campaign.history {
-    mark = if turn.is_revelation { "*" } else { " " }
-    text.add(in_brief(campaign.setup, turn, "{index + 1}{mark} ".pad_start(6)))
-  }
-
+  entries = List.filled_by(campaign.history.size, index => history_entry(campaign, index))
   undoable = campaign.rewinds.size.with_noun("move", "moves")
-  text + "A * marks a revelation. You can take back {undoable}.\n"
+  entries.join("") + "A * marks a revelation. You can take back {undoable}.\n"
+}
+
+fn history_entry(campaign: Campaign, index: Size) -> Text {
+  turn = campaign.history[index]
+  mark = if turn.is_revelation { "*" } else { " " }
+  in_brief(campaign.setup, turn, "{index + 1}{mark} ".pad_start(6))
 }
 
 pub fn refusal(setup: Setup, reason: Refusal) -> Text {
