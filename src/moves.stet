@@ -16,6 +16,13 @@ pub type Move =
   | reshuffle(DeckId)
   | open(PlayerId, EnvelopeId)
 
+// The move names no card that's unseen.
+pub spec fn Move.is_public(self, board: Board) -> Bool {
+  if self is :discard(card) | :destroy(card) | :give(card, _) | :put_back(card, _) {
+    board.seen.has(card)
+  }
+}
+
 // The move only rearranges cards, so a mistake in it can always be taken back.
 pub spec fn Move.is_tidying(self) -> Bool { self is not :draw(_, _, _) | :peek(_, _) | :open(_, _) }
 
@@ -76,11 +83,16 @@ pub type Refusal =
   | already_open(EnvelopeId)
   | locked(EnvelopeId)
 
+// The refusal names no card that's unseen.
+pub spec fn Refusal.is_public(self, board: Board) -> Bool {
+  if self is :not_in_play(card) | :destroyed(card) | :already_there(card) { board.seen.has(card) }
+}
+
 // A refusal leaves no trace, so it may only depend on what the players already know.
 pub fn refusal(definitions: Definitions, board: Board, move: Move) -> Refusal? {
   match move {
     :draw(_, deck, count) | :peek(deck, count) => {
-      left = board.cards_in(:deck(deck)).size
+      left = board.in_sight(:deck(deck)).size
       if count > left { :too_few_cards(deck, left) } else { none }
     }
     :discard(card) if board.spot(card).pile == :discards(definitions.cards[card].deck) =>

@@ -42,6 +42,10 @@ pub fn parse(campaign: Campaign, line: Str) -> Request fails Misreading {
   // Nothing else that players type stops a reveal from being repeated.
   claim if succeeds and result is :confirm { unicode.name_key(line).words().list() is ["ok"] }
 
+  // Players can only name a card that they've seen.
+  claim if succeeds and result is :look(:card(card)) { campaign.board.seen.has(card) }
+  claim if succeeds and result is :move(move) { move.is_public(campaign.board) }
+
   folded = unicode.name_key(line)
   words = folded.words().list()
   word = words.first() else fail Misreading.unknown_verb
@@ -102,9 +106,8 @@ fn find_envelope(campaign: Campaign, word: Str) -> EnvelopeId {
 fn find_card(campaign: Campaign, word: Str) -> CardId {
   claim if succeeds { campaign.board.seen.has(result) }
 
-  for card in campaign.board.seen {
-    if is_named(campaign.setup.definitions.cards[card].name, word) { return card }
-  }
-
-  fail Misreading.unseen_card
+  definitions = campaign.setup.definitions
+  seen = campaign.board.seen.keys()
+  seen.first_where(card => is_named(definitions.cards[card].name, word))
+    else fail Misreading.unseen_card
 }

@@ -1,4 +1,6 @@
 // One sitting: reads the players' lines, and saves each change before it shows anything.
+part proofs/session
+
 import error
 import io
 import ./campaign { Campaign, Turn, UndoRefusal }
@@ -6,6 +8,7 @@ import ./moves { Refusal }
 import ./requests { Misreading, View }
 import ./saves { SaveFolder }
 import ./screen
+import ./secrecy { look_alike }
 
 // What to show. It's worded from the campaign that was saved, and carries no text of its own.
 type Reply =
@@ -20,11 +23,27 @@ type Reply =
   | refused(Refusal)
   | undo_refused(UndoRefusal)
 
+// The reply names only what the players have been shown.
+spec fn Reply.is_public(self, campaign: Campaign) -> Bool {
+  match self {
+    :took_back(turn) => turn.is_public(campaign.board)
+    :view(:card(card)) => campaign.board.seen.has(card)
+    :refused(reason) => reason.is_public(campaign.board)
+    else => true
+  }
+}
+
 pub fn run(saves: SaveFolder) {
   // Nothing is printed unless the campaign, exactly as it stands, is safe on the disk.
   claim before show(shown, _) { is_saved(shown) }
   claim never uses Stdout except [show]
   claim never uses files except [SaveFolder.load, SaveFolder.save, files.read]
+
+  // All that's printed is the wording of a public reply, which depends on no secret
+  // (`replies_agree`).
+  claim before show(shown, reply) { reply.is_public(shown) }
+  claim before io.write_stdout(text) { last wording(_, _) returned words and text == words.bytes }
+  claim never uses Log
 
   // The campaign only changes as the players' latest line asks. So no way of leaving counts as ok.
   claim before requests.parse(_, line) {
@@ -68,10 +87,16 @@ spec fn is_saved(campaign: Campaign) -> Bool {
 
 // Returns none if the players have quit.
 fn respond(saves: SaveFolder, edit campaign: Campaign, line: Str) -> Reply? {
+  reply = try carry_out(edit campaign, line)
+  if reply is :last_turn | :took_back(_) | :confirmed { save(saves, campaign) }
+  reply
+}
+
+fn carry_out(edit campaign: Campaign, line: Str) -> Reply? {
   request = requests.parse(campaign, line) catch reason { return :misread(reason) }
-  reply: Reply = match request {
-    :look(view) => return :view(view)
-    :quit => return none
+  match request {
+    :look(view) => :view(view)
+    :quit => none
     :move(move) => {
       campaign.play(move) catch reason { return :refused(reason) }
       :last_turn
@@ -82,9 +107,6 @@ fn respond(saves: SaveFolder, edit campaign: Campaign, line: Str) -> Reply? {
     }
     :undo => :took_back(campaign.undo() catch reason { return :undo_refused(reason) })
   }
-
-  save(saves, campaign)
-  reply
 }
 
 // A failure ends the sitting, since there's no telling whether the move reached the disk.

@@ -1,0 +1,61 @@
+// Proves that only a move can tell the players a secret.
+part of session
+
+// Two campaigns that look alike answer a line in the same words, unless it makes a move in both.
+pub fn answers_agree(a: Campaign, b: Campaign, line: Str) -> Bool fails nothing {
+  proved require look_alike(a, b)
+  claim result
+
+  proof readings_agree(a, b, line)
+  proof refusals_agree(a, b)
+  proof replies_agree(a, b)
+  var left = copy a, right = copy b
+  (x, y) = (carry_out(edit left, line), carry_out(edit right, line))
+  prove x == y
+  if x is some(reply) and reply is not :last_turn {
+    prove reply.is_public(a)
+    return x == y and wording(left, reply) == wording(right, reply)
+  }
+
+  x == y
+}
+
+// This covers the welcome, the prompt and the words for a move too.
+pub proof fn replies_agree(a: Campaign, b: Campaign) {
+  require look_alike(a, b)
+  claim every reply: Reply {
+    if reply.is_public(a) and wording(a, reply) returns x and wording(b, reply) returns y { x == y }
+  }
+
+  screen.welcomes_agree(a, b)
+  screen.turns_agree(a, b)
+  prove every view: View {
+    if Reply.view(view).is_public(a)
+        and screen.view(a, view) returns x
+        and screen.view(b, view) returns y {
+      x == y
+    }
+  } by {
+    screen.views_agree(a, b, view)
+  }
+}
+
+fn reading(campaign: Campaign, line: Str) -> (requests.Request?, Misreading?) {
+  (requests.parse(campaign, line) catch reason { return (none, reason) }, none)
+}
+
+proof fn readings_agree(a: Campaign, b: Campaign, line: Str) {
+  require look_alike(a, b)
+  claim if reading(a, line) returns x and reading(b, line) returns y { x == y }
+}
+
+proof fn refusals_agree(a: Campaign, b: Campaign) {
+  require look_alike(a, b)
+  claim every move: moves.Move {
+    if move.is_public(a.board)
+        and moves.refusal(a.setup.definitions, a.board, move) returns x
+        and moves.refusal(b.setup.definitions, b.board, move) returns y {
+      x == y
+    }
+  }
+}
