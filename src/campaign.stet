@@ -38,12 +38,15 @@ pub type Campaign {
 
 pub Campaign is Bytes { is_saved = true }
 
-// No revelation is struck from the history, no card is forgotten and no card is added or dropped.
+// No revelation is struck from the history, no card is forgotten, no envelope is sealed again, and
+// no card is added, dropped or reprinted.
 pub spec fn keeps_revelations(before: Campaign, after: Campaign) -> Bool {
   (every i, turn in before.history {
     if turn.is_revelation { i < after.history.size and after.history[i] == turn }
   })
     and (every card in before.board.seen { after.board.seen.has(card) })
+    and (every envelope in before.board.opened { after.board.opened.has(envelope) })
+    and after.setup == before.setup
     and after.board.spots.size == before.board.spots.size
 }
 
@@ -82,12 +85,20 @@ pub fn Campaign.play(edit self, move: Move) fails moves.Refusal uses nothing {
 }
 
 // The players say that they've read every revelation so far.
-pub fn Campaign.confirm(edit self) { @unconfirmed.clear() }
+pub fn Campaign.confirm(edit self) {
+  claim @unconfirmed.is_empty()
+  claim identical(@board, old @board)
+    and identical(@rewinds, old @rewinds)
+    and @history == old @history
+
+  @unconfirmed.clear()
+}
 
 // Takes back the last turn, and returns it.
 pub fn Campaign.undo(edit self) -> Turn fails UndoRefusal uses nothing {
   claim succeeds == ((old @history).last() is some(last) and not last.is_revelation)
   claim if succeeds { @history + [result] == old @history } else { identical(self, old self) }
+  claim @unconfirmed == old @unconfirmed
 
   turn = copy @history.last() else fail UndoRefusal.no_moves
   rewind = @rewinds.pop() else fail UndoRefusal.revealed

@@ -39,6 +39,12 @@ fn hold(take folder: io.Folder) -> SaveFolder {
 }
 
 pub fn SaveFolder.load(self) -> Campaign {
+  claim if succeeds {
+    last io.Folder.read(_, name, _) returned contents
+      and name == file_name
+      and decode(contents) == result
+  }
+
   contents = @folder.read(file_name) catch io.Error { reason: :missing, .. } {
     fail error.other("{@folder.name} has no campaign")
   }

@@ -12,11 +12,13 @@ import ./setup { PlayerId, Setup }
 
 // The last move is there for players who were cut off, and can't tell whether it was saved.
 pub fn welcome(campaign: Campaign) -> Text {
+  claim result.contains(repeats(campaign))
+
   setup = campaign.setup
   var text = "{setup.definitions.title}. Type help for the commands.\n"
   if not campaign.unconfirmed.is_empty() {
     text.add("You may have missed this. Type ok once everyone has read it.\n")
-    text.add(campaign.unconfirmed.map(turn => in_full(setup, turn)).join(""))
+    text.add(repeats(campaign))
   }
 
   if campaign.history.last() is some(turn) {
@@ -26,6 +28,10 @@ pub fn welcome(campaign: Campaign) -> Text {
   }
 
   text
+}
+
+fn repeats(campaign: Campaign) -> Text {
+  campaign.unconfirmed.map(turn => in_full(campaign.setup, turn)).join("")
 }
 
 pub fn prompt(campaign: Campaign) -> Str {

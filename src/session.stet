@@ -3,7 +3,7 @@ part proofs/session
 
 import error
 import io
-import ./campaign { Campaign, Turn, UndoRefusal }
+import ./campaign { Campaign, Turn, UndoRefusal, keeps_revelations }
 import ./moves { Refusal }
 import ./requests { Misreading, View }
 import ./saves { SaveFolder }
@@ -38,6 +38,17 @@ pub fn run(saves: SaveFolder) {
   claim before show(shown, _) { is_saved(shown) }
   claim never uses Stdout except [show]
   claim never uses files except [SaveFolder.load, SaveFolder.save, files.read]
+
+  // No save loses a revelation that the one before had, or a reveal that's waiting for an ok.
+  claim before SaveFolder.save(_, next) {
+    if last SaveFolder.save(_, earlier) returned _ {
+      keeps_revelations(earlier, next)
+        and (earlier.unconfirmed.is_prefix_of(next.unconfirmed)
+          or last requests.parse(_, _) returned :confirm)
+    } else {
+      last SaveFolder.load(_) returned loaded and identical(loaded, next)
+    }
+  }
 
   // All that's printed is the wording of a public reply, which depends on no secret
   // (`replies_agree`).
