@@ -69,6 +69,17 @@ test "each deck starts with a shuffle of its own, unless it's in order" {
   expect large_board([1], "deck e in order").second_order().is_sorted()
 }
 
+test "every deck starts shuffled, however many there are" {
+  var file = "campaign T\n"
+  for i in 0..30 {
+    file.add("deck d{i}\n")
+    for j in 0..15 { file.add("card c{i}-{j}: C\n") }
+  }
+
+  board = Board.new(definitions_file.parse(file), [1])
+  for i in 0..30 { expect not board.cards_in(:deck(DeckId(i))).is_sorted() }
+}
+
 test "every bit of the secret changes the shuffles" {
   var orders = Set<List<Int>>()
   for bit in 0..256 {

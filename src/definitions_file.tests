@@ -32,11 +32,21 @@ test "decks, envelopes and cards are read, and a name may be used before it's de
 expect parse("\u{feff}campaign T\r\ndeck d\r\n").decks.size == 1
 expect parse("") fails Mistake { line_number: 1, problem: :no_title }
 expect parse("\ndeck d") fails Mistake { line_number: 2, problem: :no_title }
+expect parse("campaign \u{1b}[2J") fails Mistake { line_number: 1, problem: :unprintable }
+
+test "text never joins the last card of the section before" {
+  file = "campaign T\ndeck d\ncard a: A\n"
+  expect parse("{file}deck e\n> Secret") fails Mistake { line_number: 5, problem: :stray_face }
+  read = parse("{file}envelope e: E\n> Secret")
+  expect read.cards[0].face == Face {} and read.envelopes[0].face.lines == ["Secret"]
+}
 
 test "a mistake is reported with its line" {
   (lines, problem): (Str, Problem) = each(
     ("deck d\ncard a: \u{1b}[2J", :unprintable),
     ("deck d\ncard a", :unknown_line),
+    ("deck d\ncard a b: A", :unknown_line),
+    ("envelope e: E\nthen draw", :unknown_effect),
     ("deck d\ndeck D", :repeated_name),
     ("deck d\ncard This: A", :reserved_name),
     ("\ncard a: A", :stray_card),

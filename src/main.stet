@@ -29,6 +29,9 @@ fn main() -> u8 {
 }
 
 fn run(command: Command) {
+  // Files only change by the saves of `new` and `play`, so no command can remove a campaign.
+  claim never uses files except [files.read, saves.create, saves.open, session.run]
+
   match command {
     :check(file) => check(file.path())
     :new(file, folder, players) => start(file.path(), folder.path(), players)
@@ -48,6 +51,13 @@ fn start(file: Path, folder: Path, players: [Text]) {
   // Each campaign is shuffled from random bytes of its own, so no other can tell what it will draw.
   claim before saves.create(_, campaign) {
     last Random.bytes(32) returned secret and campaign.board.is_shuffled_from(secret)
+  }
+
+  // Nothing about the shuffles is printed.
+  claim never uses Log except [saves.create]
+  claim if succeeds {
+    last read_definitions(_) returned definitions
+      and io.printed() == "{definitions.title} is shuffled and ready to play.\n".bytes
   }
 
   if not setup.are_good_names(players) {

@@ -1,3 +1,5 @@
+import random
+import ./games { line_for, random_move, random_setup }
 import ./helpers { a, ann, bo, deck, setup_of, three_cards }
 
 // Ann has drawn the card a.
@@ -14,6 +16,22 @@ expect request("give a bo") == :move(:give(a, bo))
 expect request("return a bottom") == :move(:put_back(a, :bottom))
 expect request("open bo ÉTÉ") == :move(:open(bo, EnvelopeId(0)))
 expect request("card a") == :look(:card(a))
+expect request("peek d") == :move(:peek(deck, 1))
+expect request("discard a") == :move(:discard(a))
+expect request("destroy a") == :move(:destroy(a))
+expect request("return a top") == :move(:put_back(a, :top))
+expect request("shuffle d") == :move(:shuffle(deck))
+expect request("reshuffle d") == :move(:reshuffle(deck))
+expect request("undo") == :undo
+expect request(" OK ") == :confirm
+expect request("table") == :look(:overview)
+expect request("envelope été") == :look(:envelope(EnvelopeId(0)))
+expect request("seen") == :look(:seen)
+expect request("history") == :look(:history)
+expect request("help") == :look(:help)
+
+expect request("ok then") fails :usage(:confirm)
+expect request("draw {each("an", "anna")} d") fails :unknown_player
 
 expect request(each("", "dance")) fails :unknown_verb
 expect request("undo 2") fails :usage(:undo)
@@ -25,6 +43,16 @@ expect request("open ann d") fails :unknown_envelope
 
 test "a card that hasn't been seen can't be told from one that doesn't exist" {
   expect request("{each("card", "discard", "destroy")} {each("b", "zebra")}") fails :unseen_card
+}
+
+test "any move can be typed" (seed: u32) {
+  var rng = random.new(seed)
+  var campaign = Campaign.new(random_setup(edit rng), [1])
+  for _ in 0..40 {
+    move = random_move(edit rng, campaign.board)
+    expect parse(campaign, line_for(campaign.setup, move)) == :move(move)
+    campaign.play(move) catch _ {}
+  }
 }
 
 test "every verb in the help is understood as it's written there" {

@@ -18,6 +18,14 @@ pub fn create(path: Path, campaign: Campaign) {
     last io.Folder.exists(_, name) returned false and name == file_name
   }
 
+  claim never uses files except [
+    files.read,
+    io.Folder.open_or_create,
+    io.Folder.lock,
+    io.Folder.sync,
+    SaveFolder.save,
+  ]
+
   saves = hold(io.Folder.open_or_create(path))
   if saves.folder.exists(file_name) {
     saves.folder.sync()  // The run that made it may have died before it was safe from a power cut.
@@ -61,6 +69,10 @@ pub fn SaveFolder.save(self, campaign: Campaign) {
       name == file_name and durable and contents == encode(campaign)
     }
   }
+
+  // The old save is only ever replaced, in one step, so no kill can find the folder without one.
+  claim never uses files except [io.Folder.save]
+  claim io.Folder.save.calls.size <= 1
 
   @folder.save(file_name, encode(campaign), mode: 0o600)
 }

@@ -1,4 +1,4 @@
-import ./helpers { a, ann, b, bo, deck, setup_of }
+import ./helpers { a, ann, b, bo, deck, setup_of, three_cards }
 
 const letter = EnvelopeId(0)
 
@@ -139,6 +139,32 @@ test "a card is shown and repeated with its text, however it's turned over" {
       Bell [b] is destroyed.
 
     """
+}
+
+test "a long text is repeated whole, and so is a long run of reveals" {
+  var file = "deck d in order\n", expected = ""
+  for i in 0..120 {
+    lines = List.filled_by(i, line => "Line {line} of {"word ".repeat(i)}card {i}.")
+    file.add("card c{i}: Card {i}\n{lines.map(line => "> {line}\n").join("")}")
+    expected.add("Ann draws Card {i} [c{i}].\n{lines.map(line => "  | {line}\n").join("")}")
+  }
+
+  var campaign = Campaign.new(setup_of(file), [1])
+  campaign.play(:draw(ann, deck, 60))
+  for _ in 0..60 { campaign.play(:draw(ann, deck, 1)) }
+  expect welcome(campaign).contains(expected)
+}
+
+test "a card that was seen is placed in its own deck, and no closer, once that's shuffled" {
+  var campaign = Campaign.new(setup_of("deck other\n{three_cards}\ncard e: E"), [u8(each(0..20))])
+  second = DeckId(1)
+  campaign.play(:draw(ann, second, 2))
+  campaign.play(:put_back(a, :top))
+  campaign.play(:discard(b))
+  expect view(campaign, :card(b)) == "B [b] is in the d discard pile.\n"
+  campaign.play(:reshuffle(second))
+  expect view(campaign, :card(a)) == "A [a] is in the d deck.\n"
+  expect view(campaign, :seen).ends_with("A [a] is in the d deck.\n  B [b] is in the d deck.\n")
 }
 
 test "what turns no card over takes one line" {
