@@ -171,18 +171,7 @@ pub fn Board.shuffle_in(edit self, cards: [CardId], deck: DeckId) {
       == if cards.any(card => Int(card) == i) { :deck(deck) } else { (old @spots)[i].pile }
   }
 
-  for done, card in cards {
-    invariant every i in 0..@spots.size {
-      @spots[i].pile
-        == if cards[..done].any(moved => Int(moved) == i) {
-          :deck(deck)
-        } else {
-          (old @spots)[i].pile
-        }
-    }
-
-    @spots[Int(card)].pile = :deck(deck)
-  }
+  for card in cards { @spots[Int(card)].pile = :deck(deck) }
 
   @shuffle(deck)
 }
