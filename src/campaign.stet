@@ -107,12 +107,18 @@ pub fn Campaign.undo(edit self) -> Turn fails UndoRefusal uses nothing {
   turn
 }
 
-// For the proof alone: undo leaves no trace of a move, not even in the shuffles to come.
-pub fn is_undone_exactly(before: Campaign, move: Move) -> ProofOnly<Bool> {
+// For the proof alone: undo leaves no trace of a move, not even in the shuffles to come. That
+// holds even if the players say ok in between.
+pub fn is_undone_exactly(before: Campaign, move: Move, says_ok: Bool) -> ProofOnly<Bool> {
   claim result
 
-  var campaign = copy before
+  var campaign = copy before, expected = copy before
   campaign.play(move) catch _ { return proof_only(true) }
+  if says_ok {
+    campaign.confirm()
+    expected.confirm()
+  }
+
   _ = campaign.undo() catch _ { return proof_only(true) }
-  proof_only(identical(campaign, before))
+  proof_only(identical(campaign, expected))
 }
