@@ -20,6 +20,16 @@ type Players = List<Text> where it.size > 0, "name at least one player"
 Command is cli.Cli
 
 fn main() -> u8 {
+  // Files only change by a save, so no command can remove a campaign.
+  claim never uses files except [
+    files.read,
+    io.Folder.open_or_create,
+    io.Folder.open_to_edit,
+    io.Folder.lock,
+    io.Folder.sync,
+    saves.SaveFolder.save,
+  ]
+
   command = cli.read<Command>("campaign") catch e { return cli.report(e) }
   run(command) catch e {
     return io.report(1, "campaign: {system.unquoted_line("{e}")}")
@@ -29,9 +39,6 @@ fn main() -> u8 {
 }
 
 fn run(command: Command) {
-  // Files only change by the saves of `new` and `play`, so no command can remove a campaign.
-  claim never uses files except [files.read, saves.create, saves.open, session.run]
-
   match command {
     :check(file) => check(file.path())
     :new(file, folder, players) => start(file.path(), folder.path(), players)

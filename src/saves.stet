@@ -18,14 +18,6 @@ pub fn create(path: Path, campaign: Campaign) {
     last io.Folder.exists(_, name) returned false and name == file_name
   }
 
-  claim never uses files except [
-    files.read,
-    io.Folder.open_or_create,
-    io.Folder.lock,
-    io.Folder.sync,
-    SaveFolder.save,
-  ]
-
   saves = hold(io.Folder.open_or_create(path))
   if saves.folder.exists(file_name) {
     saves.folder.sync()  // The run that made it may have died before it was safe from a power cut.

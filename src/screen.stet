@@ -12,7 +12,7 @@ import ./setup { PlayerId, Setup }
 
 // The last move is there for players who were cut off, and can't tell whether it was saved.
 pub fn welcome(campaign: Campaign) -> Text {
-  claim result.contains(repeats(campaign))
+  claim result.contains(campaign.unconfirmed.map(turn => in_full(campaign.setup, turn)).join(""))
 
   setup = campaign.setup
   var text = "{setup.definitions.title}. Type help for the commands.\n"

@@ -61,6 +61,7 @@ pub fn run(saves: SaveFolder) {
     last io.Reader.read_line(_, _) returned some(typed) and line == typed.utf8_lossy()
   }
 
+  claim before Campaign.confirm(_) { show(_, :welcome) returned _ }  // It has the repeats.
   claim before Campaign.confirm(_) { last requests.parse(_, _) returned :confirm }
   claim before Campaign.undo(_) { last requests.parse(_, _) returned :undo }
   claim before Campaign.play(_, move) {
