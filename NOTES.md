@@ -11,6 +11,9 @@
   card that one has seen has been seen by all.
 - **How determined is the cheat?** The spec speaks of killing the program. Someone who copies the
   save, decodes it or reads the publisher's file can still peek.
+- **Is it a secret which deck a card belongs to, once it's been found in an envelope?** Here it isn't,
+  as if it were on the card's back. Finding the card doesn't name its deck, but discarding it shows
+  that, and can be undone.
 
 ## Rules that must always hold
 1. We're never shown anything that hasn't been saved, with all of its consequences.
@@ -19,7 +22,9 @@
 4. A restart repeats every reveal that we may have missed.
 5. Every card is in exactly one deck, hand, envelope or discard pile.
 6. A destroyed card never comes back into play, unless we take back the move that destroyed it.
-7. A move that we can take back, or that's refused, tells us nothing about the hidden cards.
+7. A move that we can take back, or that's refused, tells us nothing about the hidden cards or the
+   sealed letters. Nor does a view, the welcome, or another campaign from the same file.
+8. A card is never in another deck than its own, or in another deck's discard pile.
 
 ## Other rules
 - The companion keeps the cards, and doesn't referee. Players may peek, shuffle or destroy when they
@@ -45,4 +50,4 @@
 - One window plays a campaign at a time. Another waits 2 seconds, and then gives up.
 - Play starts by saving, so it needs a disk that can be written. If a save fails, the program shows
   nothing and exits, and the next start says which move was the last.
-- `ok` isn't a move, so undo ignores it. `quit` doesn't count as `ok`.
+- `ok` isn't a move, so undo ignores it. `quit`, Ctrl-D and Ctrl-C don't count as `ok`.

@@ -53,26 +53,56 @@ The `then` lines happen in order when a card is drawn or an envelope is opened. 
 which shuffles the discards back in. CARD may be `this`. campaigns/lighthouse.txt is a short game.
 
 ## What's proved
+The proofs cover the calls that return, and take the standard library's file calls on trust.
+
+**Saving**
 - In play, nothing is printed until the campaign, exactly as it stands, has been through a save that
-  syncs. `new` only saves after it has found that the folder has no save.
-- The bytes of a save read back as the same campaign. Moves and undo use no clock or outside
-  randomness, so the same campaign and move always give the same cards.
-- A move that reports a face-down card or opens an envelope counts as a revelation. Undo works
-  exactly when the last move isn't one, and restores the campaign exactly, with its future shuffles.
-- Each revelation joins the list that a restart repeats, and only confirming shortens that list.
+  syncs. The one exception is the error message that ends a sitting.
+- A sitting starts from what's in the save, and the bytes of a save read back as the same campaign.
+  No save loses a revelation that the one before had.
+- `new` only saves after it has found that the folder has no save. No command removes a save.
+- `new` gives each campaign a secret of 32 fresh random bytes, and prints only that it's ready. Moves
+  and undo use no clock or outside randomness, so the same campaign and move give the same cards.
+
+**Undo and repeats**
+- A move that reports a card which was face down, or opens an envelope, counts as a revelation. A
+  move that isn't a draw, a peek or an opening never does.
+- Undo works exactly when the last move isn't a revelation, and restores the campaign exactly, with
+  its future shuffles. An `ok` that came in between stands.
+- Each revelation joins the list that a restart repeats, and the welcome has that list in it. Only a
+  typed `ok` shortens it, so Ctrl-D and `quit` can't.
+
+**Secrets**
+- Take two campaigns that look the same to the players, but have other shuffles, other unseen cards
+  and other things in their sealed envelopes. They have the same welcome and prompt, and they answer
+  any line in the same words, unless it makes a move in both. That covers every view and refusal.
+  src/secrecy.stet says what looking the same means.
+- What a move reports names only cards that have been seen by its end, and is worded without any
+  secret. The effects on a card or a letter do name the cards that they act on.
+
+**Cards**
 - Every card is in exactly one pile, no card is added or dropped, and only undo moves a destroyed
-  card. A card that has been seen stays seen. A refused move changes nothing.
+  card. A card is never in another deck than its own, or in another deck's discard pile.
+- Opening an envelope puts each card that's in it in its own deck or the opener's hand, as printed.
+- A card that has been seen stays seen, and an envelope stays open. A refused move changes nothing.
 
 ## What's only tested
-- That the disk keeps a save, and a restart prints the list of repeats. The tests kill the program,
-  cut the power and fail the disk at each file operation, on a simulated machine. A script also
-  kills the real program.
-- That a move only counts as a revelation if it told the players something, that cards go to the
-  right piles, and that a move which is refused or can be undone doesn't depend on the hidden cards.
-- The wording on the screen, and that it names no hidden card.
-- Reading the publisher's file and the players' lines, the fairness of shuffles, and that two
-  windows can't play one campaign at once.
+- That the disk keeps a save. The tests kill the program, cut the power and fail the disk at each
+  file operation, on a simulated machine. A script also kills the real program.
+- That a move which can be undone has the same outcome whatever the hidden cards are, and that the
+  gaps which face-down cards leave in a pile don't depend on their order. Random games are played at
+  two tables with different secrets, and all their words are compared.
+- What each move and effect does otherwise, which moves are refused, and that a draw or a peek only
+  counts as a revelation if it told the players something. Random games are compared with a plain
+  model of paper cards.
+- The wording itself, and that each reveal is shown and repeated with its whole text.
+- That shuffles are fair and follow from the whole secret, and that a save from an earlier build
+  carries on with the same cards.
+- Reading the publisher's file and the players' lines, the error messages, and that two windows
+  can't play one campaign at once.
 
-A save's digest is checked on every load, and a damaged save is refused. A save isn't encrypted.
+## What's checked as it runs
+Every load checks the save's digest, that each card is with its own deck, and that the history names
+only what has been shown. A save that fails is refused. A save isn't encrypted.
 
 Each move rewrites the whole save. That takes about 2 ms for the sample, and 25 ms for 10,000 cards.
