@@ -1,8 +1,9 @@
-// These tests type lines into random games, and look at nothing but the words that come back.
+// These tests type lines into games, and look at nothing but the words that come back.
 import random { Rng }
 import system { FakeDisk }
 import ./definitions { Card, CardId, DeckId, EnvelopeId, Sealed }
 import ./games { line_for, random_face, random_move, random_setup }
+import ./helpers { setup_of }
 import ./setup { Setup }
 
 with Fs, Disk, FileInfo, FileControl = FakeDisk.new()
@@ -69,6 +70,14 @@ test "only a revelation can tell two tables with different secrets apart" (seed:
       (left, right) = before
     }
   }
+}
+
+// Discarding the card shows its deck too, and that can be taken back.
+test "finding a card in an envelope says which deck it belongs to" {
+  deck = each("loot", "curses")
+  setup = setup_of("deck loot\ndeck curses\nenvelope box: Box\ncard ring for {deck}: Ring")
+  var campaign = Campaign.new(setup, [1])
+  expect answer(new_folder(), edit campaign, "open ann box").contains(deck)
 }
 
 // A move was made, and it can't be taken back.
