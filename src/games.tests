@@ -90,6 +90,6 @@ pub fn line_for(setup: Setup, move: Move) -> Text {
   }
 }
 
-fn random_deck(edit rng: Rng) -> DeckId { DeckId(rng.below(deck_count)) }
+pub fn random_deck(edit rng: Rng) -> DeckId { DeckId(rng.below(deck_count)) }
 
 fn random_envelope(edit rng: Rng) -> EnvelopeId { EnvelopeId(rng.below(envelope_count)) }

@@ -2,7 +2,7 @@
 import random { Rng }
 import system { FakeDisk }
 import ./definitions { Card, CardId, DeckId, EnvelopeId, Sealed }
-import ./games { line_for, random_face, random_move, random_setup }
+import ./games { line_for, random_deck, random_face, random_move, random_setup }
 import ./helpers { setup_of }
 import ./setup { Setup }
 
@@ -66,6 +66,48 @@ test "only a revelation can tell two tables with different secrets apart" (seed:
     line = random_line(edit rng, left)
     before = (copy left, copy right)
     if answer(folder, edit left, line) != answer(folder, edit right, line) {
+      expect has_revealed(before.0, left) and has_revealed(before.1, right)
+      (left, right) = before
+    }
+  }
+}
+
+// The same cards, packed another way. The decks start at the same sizes, so it looks the same.
+// There are only a few changes, or nearly every revelation would tell the two apart and be skipped.
+fn repacked(edit rng: Rng, setup: Setup) -> Setup {
+  var other = copy setup
+  if rng.chance(0.2) {
+    other.definitions.decks[random_deck(edit rng)].starts_shuffled = false
+  }
+
+  edit cards = other.definitions.cards
+  (i, j) = (rng.below(cards.size), rng.below(cards.size))
+  (first, second) = (copy cards[i], copy cards[j])
+  (cards[i].deck, cards[i].sealed) = (second.deck, second.sealed)
+  (cards[j].deck, cards[j].sealed) = (first.deck, first.sealed)
+  for edit card in cards {
+    if card.sealed is some(sealed)
+        and rng.chance(if sealed.destination is :hand { 0.7 } else { 0.1 }) {
+      card.deck = random_deck(edit rng)
+    }
+  }
+
+  other
+}
+
+// Here a revelation may also tell the tables apart by what it leaves on view, as when a deck is one
+// card short after a search.
+test "only a revelation can tell how the cards were packed" (seed: u32) {
+  var rng = random.new(seed)
+  (folder, setup) = (new_folder(), random_setup(edit rng))
+  secret = rng.bytes(32)
+  var left = Campaign.new(setup, secret), right = Campaign.new(repacked(edit rng, setup), secret)
+  expect look_around(left) == look_around(right)
+  for _ in 0..100 {
+    line = random_line(edit rng, left)
+    before = (copy left, copy right)
+    is_same_answer = answer(folder, edit left, line) == answer(folder, edit right, line)
+    if not is_same_answer or look_around(left) != look_around(right) {
       expect has_revealed(before.0, left) and has_revealed(before.1, right)
       (left, right) = before
     }
