@@ -11,9 +11,6 @@
   card that one has seen has been seen by all.
 - **How determined is the cheat?** The spec speaks of killing the program. Someone who copies the
   save, decodes it or reads the publisher's file can still peek.
-- **Is it a secret which deck a card belongs to, once it's been found in an envelope?** Here it isn't,
-  as if it were on the card's back. Finding the card doesn't name its deck, but discarding it shows
-  that, and can be undone.
 
 ## Rules that must always hold
 1. We're never shown anything that hasn't been saved, with all of its consequences.
@@ -42,6 +39,7 @@
 - A card's effects happen each time it's drawn, but only once in the chain that one draw or envelope
   sets off. A peek doesn't set them off, and nor does finding the card in an envelope.
 - A card's effects are printed with its text, so they show the names of the cards that they mention.
+- Finding a card in an envelope names the deck that it belongs to.
 - An envelope that adds cards to a deck shuffles that deck, even one that started in order.
 - A card that hasn't been seen gets the same answer as one that doesn't exist.
 - A campaign keeps its own copy of the definitions, so later edits to the file don't reach it.

@@ -108,7 +108,7 @@ test "a campaign carries on from one sitting to the next, and so does undo" with
   })
 }
 
-// An earlier build made this save of the sample, and printed this for the lines below.
+// An earlier build made this save of the sample, and showed these cards for the lines below.
 const earlier_save: [u8] = embed "../test/golden/earlier.save"
 const earlier_output: [u8] = embed "../test/golden/earlier.txt"
 

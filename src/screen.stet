@@ -62,7 +62,11 @@ fn sentence(setup: Setup, event: Event) -> Text {
     :reshuffled(deck) => "The {setup.deck_name(deck)} deck is shuffled with its discards."
     :opened(player, envelope) =>
       "{setup.players[player]} opens the {setup.envelope_name(envelope)} envelope."
-    :found(player, card) => "{setup.players[player]} finds {setup.card_label(card)}."
+    :found(player, card) => {
+      // Otherwise a discard, which can be undone, would be the first to show the card's deck.
+      deck = setup.deck_name(setup.definitions.cards[card].deck)
+      "{setup.players[player]} finds {setup.card_label(card)}, which belongs to the {deck} deck."
+    }
     :added(deck, count) =>
       "The {setup.deck_name(deck)} deck gains {card_count(count)}, unseen, and is shuffled."
     :ran_out(deck) => "The {setup.deck_name(deck)} deck is empty, so nothing is drawn."

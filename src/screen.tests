@@ -66,7 +66,7 @@ test "an envelope can only be read once it's open" {
   expect in_full(campaign.setup, campaign.history[0]) == """
     Bo opens the letter envelope.
       | Dear all,
-    Bo finds Flare [f].
+    Bo finds Flare [f], which belongs to the d deck.
     The d deck gains 1 card, unseen, and is shuffled.
 
     """
@@ -115,7 +115,7 @@ test "a card is shown and repeated with its text, however it's turned over" {
     Bo opens the letter envelope.
       | Dear all,
       | When opened: discard a.
-    Bo finds Crab [c].
+    Bo finds Crab [c], which belongs to the d deck.
       | It pinches.
       | When drawn: reshuffle d.
     Anchor [a] is discarded.

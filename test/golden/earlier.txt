@@ -52,12 +52,12 @@ Destroyed: A Gull on the Rail [gull]
       Wet Footprints [stairs] is discarded.
       Ann draws The Lowest Tide [low-tide].
       Ann opens the chapel envelope.
-      Ann finds Votive Flare [flare].
+      Ann finds Votive Flare [flare], which belongs to the gear deck.
       The nights deck gains 1 card, unseen, and is shuffled.
       A Gull on the Rail [gull] is searched out and destroyed.
       The Lowest Tide [low-tide] is discarded.
    2* Bo opens the desk envelope.
-      Bo finds The Keeper's Log [logbook].
+      Bo finds The Keeper's Log [logbook], which belongs to the gear deck.
       The nights deck gains 1 card, unseen, and is shuffled.
    3* Bo draws Tarred Rope [rope].
       Bo draws Dinghy [dinghy].
