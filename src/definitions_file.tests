@@ -41,6 +41,22 @@ test "text never joins the last card of the section before" {
   expect read.cards[0].face == Face {} and read.envelopes[0].face.lines == ["Secret"]
 }
 
+// Word processors put these in, and players can't tell them from the space that they type.
+test "any kind of space ends a name, or indents a line" {
+  space = each("\u{a0}", "\u{2009}", "\u{202f}", "\u{3000}")
+  expect parse("campaign T\ndeck story{space}in{space}order").decks
+    == [Deck { name: "story", starts_shuffled: false }]
+  for name in ["big{space}wave", "{space}"] {
+    expect parse("campaign T\ndeck d\ncard {name}: Wave") fails Mistake {
+      line_number: 3,
+      problem: :unknown_line,
+    }
+  }
+
+  expect parse("campaign T\ndeck d\ncard a{space}: A\n{space}> Text\n{space}")
+    == parse("campaign T\ndeck d\ncard a: A\n> Text")
+}
+
 test "a mistake is reported with its line" {
   (lines, problem): (Str, Problem) = each(
     ("deck d\ncard a: \u{1b}[2J", :unprintable),
