@@ -57,7 +57,7 @@ pub fn parse(file: Str) -> Definitions fails Mistake {
 fn meaningful_lines(file: Str) -> List<(Int, Str)> {
   var lines = List<(Int, Str)>()
   for index, untrimmed in file.trim_prefix("\u{feff}").lines() {
-    line = untrimmed.trim()
+    line = unicode.trim(untrimmed)
     if not line.is_empty() and not line.starts_with("#") { lines.push((index + 1, line)) }
   }
 
@@ -85,7 +85,7 @@ fn parse_statement(line: Str) -> Statement {
   if line.strip_prefix(">") is some(text) { return :text(text.trim_prefix(" ")) }
 
   (heading, after_colon) = line.cut(':')
-  words = heading.words().list()
+  words = unicode.words(heading)
   caption = after_colon?.trim() else return match words {
     ["deck", name] => :deck(Deck { name, starts_shuffled: true })
     ["deck", name, "in", "order"] => :deck(Deck { name, starts_shuffled: false })
