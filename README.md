@@ -70,7 +70,7 @@ The proofs cover the calls that return, and take the standard library's file cal
 - Undo works exactly when the last move isn't a revelation, and restores the campaign exactly, with
   its future shuffles. An `ok` that came in between stands.
 - Each revelation joins the list that a restart repeats, and the welcome has that list in it. Only a
-  typed `ok` shortens it, so Ctrl-D and `quit` can't.
+  typed `ok` shortens it, so Ctrl-D and `quit` can't. A move is shown before the next line is read.
 
 **Secrets**
 - Take two campaigns that look the same to the players, but have other shuffles, other unseen cards

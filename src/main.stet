@@ -39,6 +39,10 @@ fn main() -> u8 {
 }
 
 fn run(command: Command) {
+  // In play, only the sitting prints, so its claims cover all of the output.
+  claim never uses Stdout except [check, start, session.run]
+  claim never uses Log except [start, io.Folder.lock]
+
   match command {
     :check(file) => check(file.path())
     :new(file, folder, players) => start(file.path(), folder.path(), players)

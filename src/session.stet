@@ -53,7 +53,14 @@ pub fn run(saves: SaveFolder) {
   // All that's printed is the wording of a public reply, which depends on no secret
   // (`replies_agree`).
   claim before show(shown, reply) { reply.is_public(shown) }
-  claim before io.write_stdout(text) { last wording(_, _) returned words and text == words.bytes }
+  claim before io.write_stdout(text) {
+    last wording(shown, reply) returned words
+      and text == words.bytes
+      and is_saved(shown)
+      and reply.is_public(shown)
+  }
+
+  claim never uses Stdout except [io.write_stdout]
   claim never uses Log
 
   // The campaign only changes as the players' latest line asks. So no way of leaving counts as ok.
@@ -61,11 +68,17 @@ pub fn run(saves: SaveFolder) {
     last io.Reader.read_line(_, _) returned some(typed) and line == typed.utf8_lossy()
   }
 
-  claim before Campaign.confirm(_) { show(_, :welcome) returned _ }  // It has the repeats.
   claim before Campaign.confirm(_) { last requests.parse(_, _) returned :confirm }
   claim before Campaign.undo(_) { last requests.parse(_, _) returned :undo }
   claim before Campaign.play(_, move) {
     last requests.parse(_, _) returned :move(asked) and asked == move
+  }
+
+  // An ok can't be for a reveal that wasn't printed. The welcome has the repeats, and each move is
+  // shown before the next line is read.
+  claim before Campaign.confirm(_) { show(_, :welcome) returned _ }
+  claim before io.Reader.read_line(_, _) {
+    after Campaign.play(_, _) returned _ { show(_, :last_turn) returned _ }
   }
 
   var campaign = saves.load()
