@@ -84,6 +84,7 @@ The proofs cover the calls that return, and take the standard library's file cal
 - Every card is in exactly one pile, no card is added or dropped, and only undo moves a destroyed
   card. A card is never in another deck than its own, or in another deck's discard pile.
 - Opening an envelope puts each card that's in it in its own deck or the opener's hand, as printed.
+- A shuffle leaves the whole deck face down.
 - A card that has been seen stays seen, and an envelope stays open. A refused move changes nothing.
 
 ## What's only tested

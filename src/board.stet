@@ -162,10 +162,18 @@ pub fn Board.put(edit self, card: CardId, pile: Pile, end: End = :top) {
   @next_height += 1
 }
 
+// A shuffle can be undone, so a card that it left face up would give away its new place.
+pub spec fn Board.is_face_down(self, deck: DeckId) -> Bool {
+  every spot in @spots {
+    if spot.pile == :deck(deck) { not spot.is_face_up }
+  }
+}
+
 // Adds cards to a deck without showing them, and shuffles it.
 pub fn Board.shuffle_in(edit self, cards: [CardId], deck: DeckId) {
   proved require every card in cards { @has(card) and @spot(card).pile is not :destroyed }
   claim @revelations == old @revelations
+  claim @is_face_down(deck)
   claim every i in 0..@spots.size {
     @spots[i].pile
       == if cards.any(card => Int(card) == i) { :deck(deck) } else { (old @spots)[i].pile }
@@ -179,6 +187,7 @@ pub fn Board.shuffle_in(edit self, cards: [CardId], deck: DeckId) {
 pub fn Board.shuffle(edit self, deck: DeckId) {
   claim @revelations == old @revelations
   claim every i in 0..@spots.size { @spots[i].pile == (old @spots)[i].pile }
+  claim @is_face_down(deck)
 
   var cards = @cards_in(:deck(deck))
   seed = sha256.hmac_bytes(@secret, "shuffle {@shuffles}")
