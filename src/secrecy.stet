@@ -5,7 +5,8 @@ import ./definitions { Definitions, EnvelopeId, Face }
 
 // The players couldn't tell the two campaigns apart. All that isn't listed here is a secret, and
 // may differ: the shuffles to come, the order of the face-down cards, the cards that haven't been
-// seen, and what's in the sealed envelopes.
+// seen, what's in the sealed envelopes, which envelope a card came from, and which decks started in
+// order.
 pub spec fn look_alike(a: Campaign, b: Campaign) -> Bool {
   a.setup.players == b.setup.players
     and a.history == b.history
@@ -29,7 +30,8 @@ spec fn boards_look_alike(a: Board, b: Board) -> Bool {
 
 spec fn outsides_agree(a: Definitions, b: Definitions) -> Bool {
   a.title == b.title
-    and a.decks == b.decks
+    and a.decks.size == b.decks.size
+    and (every i, deck in a.decks { deck.name == b.decks[i].name })
     and a.envelopes.size == b.envelopes.size
     and every i, x in a.envelopes {
       y = b.envelopes[i]
@@ -39,7 +41,13 @@ spec fn outsides_agree(a: Definitions, b: Definitions) -> Bool {
 
 spec fn shown_faces_agree(a: Definitions, b: Definitions, board: Board) -> Bool {
   (every card in board.seen {
-    a.cards.get(Int(card)) is some(x) and b.cards.get(Int(card)) == x and names_agree(a, b, x.face)
+    a.cards.get(Int(card)) is some(x)
+      and b.cards.get(Int(card)) is some(y)
+      and x.name == y.name
+      and x.title == y.title
+      and x.deck == y.deck
+      and x.face == y.face
+      and names_agree(a, b, x.face)
   })
     and every envelope in board.opened {
       a.envelopes.get(Int(envelope)) is some(x)
