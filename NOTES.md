@@ -10,7 +10,15 @@
 - **Are hands secret from other players?** Here they aren't. The players share one screen, and a
   card that one has seen has been seen by all.
 - **How determined is the cheat?** The spec speaks of killing the program. Someone who copies the
-  save, decodes it or reads the publisher's file can still peek.
+  save, decodes it or reads the publisher's file can still peek. So can someone who limits the size
+  of files, as `ulimit -f` does: a card with many consequences then fails to save where a plain one
+  wouldn't, and they can shuffle it away. Padding each save to a fixed size would stop that.
+- **Is a card new information if the players could have worked it out?** Here it is: turning over
+  any face-down card is a revelation. So undo stops at the draw of a deck's only card, even if it
+  was seen before, and at an effect that searches out a card which was known to be in a deck.
+  Letting undo pass those would take a weaker rule than the one that's proved now.
+- **May a name have invisible characters, such as a soft hyphen?** Here it may, since some scripts
+  need them, and players then have to type or paste them too. They could be refused, or ignored.
 
 ## Rules that must always hold
 1. We're never shown anything that hasn't been saved, with all of its consequences.
@@ -28,8 +36,6 @@
   like, and the history shows that they did.
 - A card that was peeked at, or returned to a deck, is known until that deck is shuffled. Drawing it
   can be undone, unless its effects reveal something.
-- Turning over any face-down card is a revelation, even if it has been seen before or could have
-  been worked out, as the last card of a deck can.
 - Players can only move a card that's in a hand or a discard pile.
 - A draw or a peek of more cards than the deck has is refused. Discards never go back by themselves.
 - Effects never refuse a move. A draw from an empty deck says so. Opening an open envelope,
@@ -43,7 +49,8 @@
 - An envelope that adds cards to a deck shuffles that deck, even one that started in order.
 - A card that hasn't been seen gets the same answer as one that doesn't exist.
 - A campaign keeps its own copy of the definitions, so later edits to the file don't reach it.
-- The publisher's file can't have control characters, or a tab inside a line.
+- The publisher's file can't have control characters, or a tab inside a line. Any kind of space,
+  such as a no-break one, ends a name there.
 - Each player has a one-word name, and no two differ only in case.
 - One window plays a campaign at a time. Another waits 2 seconds, and then gives up.
 - Play starts by saving, so it needs a disk that can be written. If a save fails, the program shows

@@ -44,9 +44,9 @@ written. A refused move is only a message.
     card flare for nights: This goes to the hand of whoever opened it
     card bell into nights: This is shuffled into the deck unseen
 
-`tmp/main check FILE` reports a file's first mistake, without showing any of its secrets. A name is
-one word with no colon, in any case. Indentation doesn't matter. A card belongs to one deck, which
-is the one that it's under, or else the one after `for` or `into`.
+`tmp/main check FILE` reports one mistake at a time, without showing any of the file's secrets. A
+name is one word with no colon, in any case. Indentation doesn't matter. A card belongs to one deck,
+which is the one that it's under, or else the one after `for` or `into`.
 
 The `then` lines happen in order when a card is drawn or an envelope is opened. They are
 `draw DECK`, `open ENVELOPE`, `discard CARD`, `destroy CARD`, `shuffle DECK` and `reshuffle DECK`,
@@ -76,7 +76,8 @@ The proofs cover the calls that return, and take the standard library's file cal
 - Take two campaigns that look the same to the players, but have other shuffles, other unseen cards
   and other things in their sealed envelopes. They have the same welcome and prompt, and they answer
   any line in the same words, unless it makes a move in both. That covers every view and refusal.
-  src/secrecy.stet says what looking the same means.
+  src/secrecy.stet says what looking the same means. It takes a seen card's deck, text and effects
+  as known. That a revelation has shown them is only tested.
 - What a move reports names only cards that have been seen by its end, and is worded without any
   secret. The effects on a card or a letter do name the cards that they act on.
 
@@ -92,10 +93,10 @@ The proofs cover the calls that return, and take the standard library's file cal
   file operation, on a simulated machine. A script also kills the real program.
 - That a move which can be undone has the same outcome whatever the hidden cards are, and that the
   gaps which face-down cards leave in a pile don't depend on their order. Random games are played at
-  two tables with different secrets, and all their words are compared.
+  two tables with different secrets or differently packed cards, and all their words are compared.
 - What each move and effect does otherwise, which moves are refused, and that a draw or a peek only
-  counts as a revelation if it told the players something. Random games are compared with a plain
-  model of paper cards.
+  counts as a revelation if it turned a card over or opened an envelope. Random games are compared
+  with a plain model of paper cards.
 - The wording itself, and that each reveal is shown and repeated with its whole text.
 - That shuffles are fair and follow from the whole secret, and that a save from an earlier build
   carries on with the same cards.
