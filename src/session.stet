@@ -3,6 +3,7 @@ part proofs/session
 
 import error
 import io
+import unicode
 import ./campaign { Campaign, Turn, UndoRefusal, keeps_revelations }
 import ./moves { Refusal }
 import ./requests { Misreading, View }

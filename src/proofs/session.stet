@@ -47,6 +47,14 @@ fn reading(campaign: Campaign, line: Str) -> (requests.Request?, Misreading?) {
 proof fn readings_agree(a: Campaign, b: Campaign, line: Str) {
   require look_alike(a, b)
   claim if reading(a, line) returns x and reading(b, line) returns y { x == y }
+
+  // Without this step, the proof takes a long search.
+  (left, right) = (a.setup.definitions.decks, b.setup.definitions.decks)
+  prove every word: Text {
+    key = unicode.name_key(word)
+    left.find_where(deck => unicode.name_key(deck.name) == key)
+      == right.find_where(deck => unicode.name_key(deck.name) == key)
+  }
 }
 
 proof fn refusals_agree(a: Campaign, b: Campaign) {
