@@ -1,24 +1,7 @@
 # Notes
 
 ## Open questions
-- **Where is a card that has left play forever?** The spec has such cards, and also puts every card
-  in a deck, hand, envelope or discard pile. Here they're in one more discard pile, "destroyed",
-  from which no move takes them. Destroying the wrong card is an honest mistake, so undo does bring
-  it back, until the next revelation.
-- **When has a reveal been missed?** Printing a card doesn't mean that anyone read it. So every
-  restart repeats a reveal until the players type `ok` after it.
-- **Are hands secret from other players?** Here they aren't. The players share one screen, and a
-  card that one has seen has been seen by all.
-- **How determined is the cheat?** The spec speaks of killing the program. Someone who copies the
-  save, decodes it or reads the publisher's file can still peek. So can someone who limits the size
-  of files, as `ulimit -f` does: a card with many consequences then fails to save where a plain one
-  wouldn't, and they can shuffle it away. Padding each save to a fixed size would stop that.
-- **Is a card new information if the players could have worked it out?** Here it is: turning over
-  any face-down card is a revelation. So undo stops at the draw of a deck's only card, even if it
-  was seen before, and at an effect that searches out a card which was known to be in a deck.
-  Letting undo pass those would take a weaker rule than the one that's proved now.
-- **May a name have invisible characters, such as a soft hyphen?** Here it may, since some scripts
-  need them, and players then have to type or paste them too. They could be refused, or ignored.
+None.
 
 ## Rules that must always hold
 1. We're never shown anything that hasn't been saved, with all of its consequences.
@@ -30,10 +13,19 @@
 7. A move that we can take back, or that's refused, tells us nothing about the hidden cards or the
    sealed letters. Nor does a view, the welcome, or another campaign from the same file.
 8. A card is never in another deck than its own, or in another deck's discard pile.
+9. Nothing tells us anything about an outcome until its option has been chosen and saved.
+10. Once we've seen a new outcome, no undo, kill or restart lets us answer that choice differently.
+11. A waiting choice can always be answered, and only ends when we answer it or take back the move
+    that left it.
 
 ## Other rules
+- Cards that have left play forever are in one more discard pile, "destroyed", from which no move
+  takes them.
+- Hands aren't secret. The players share one screen, so a card that one has seen, all have seen.
+- Turning over any face-down card is a revelation, even one that the players could have worked out,
+  such as a deck's only card.
 - The companion keeps the cards, and doesn't referee. Players may peek, shuffle or destroy when they
-  like, and the history shows that they did.
+  like, except that they can't peek while a choice waits, and the history shows that they did.
 - A card that was peeked at, or returned to a deck, is known until that deck is shuffled. Drawing it
   can be undone, unless its effects reveal something.
 - Players can only move a card that's in a hand or a discard pile.
@@ -42,15 +34,30 @@
   discarding a card that's in no hand and destroying a destroyed card do nothing.
 - An effect destroys a card wherever it is, even in a sealed envelope. If it was face down, it's
   shown.
-- A card's effects happen each time it's drawn, but only once in the chain that one draw or envelope
-  sets off. A peek doesn't set them off, and nor does finding the card in an envelope.
-- A card's effects are printed with its text, so they show the names of the cards that they mention.
+- A card's effects happen, and its options leave a choice, each time it's drawn, but only once in
+  the chain that one draw, envelope or outcome sets off. A peek doesn't set them off, and nor does
+  finding the card in an envelope.
+- A card's effects and options are printed with its text, so they show the names of the cards that
+  they mention or need. Its outcomes are only printed when they're chosen, and afterward by `card`
+  and `envelope`.
+- A move that leaves a choice still finishes. Choices queue in the order that their cards and letters
+  were shown, wherever the cards go afterward.
+- While a choice waits, a line about the oldest ends the welcome, `table`, and the answer to each
+  successful move or undo. A correctly typed `draw`, `peek` or `open` gets that line alone, even if
+  there's another reason to refuse it.
+- `choose` answers the oldest choice, and its effects happen for the player who was asked. A card
+  that the option needs may be in any player's hand, and stays there unless an effect moves it.
+- The first choosing of an option in a campaign is a revelation, even if its outcome is empty.
+  Choosing it again can be undone, unless its effects reveal something, and that choice then waits
+  first again. Undoing any move removes the choices that it left.
 - Finding a card in an envelope names the deck that it belongs to.
 - An envelope that adds cards to a deck shuffles that deck, even one that started in order.
 - A card that hasn't been seen gets the same answer as one that doesn't exist.
 - A campaign keeps its own copy of the definitions, so later edits to the file don't reach it.
 - The publisher's file can't have control characters, or a tab inside a line. Any kind of space,
-  such as a no-break one, ends a name there.
+  such as a no-break one, ends a name there. A name may have invisible characters, such as a soft
+  hyphen, and players then have to type or paste them too.
+- An option may be named `this`, though a card may not.
 - Each player has a one-word name, and no two differ only in case.
 - One window plays a campaign at a time. Another waits 2 seconds, and then gives up.
 - Play starts by saving, so it needs a disk that can be written. If a save fails, the program shows
