@@ -1,5 +1,6 @@
 // What the publisher printed: the decks, envelopes and cards of a campaign. It never changes.
 import bytes { Bytes }
+import unicode
 
 pub type CardId = index of Definitions.cards
 pub type DeckId = index of Definitions.decks
@@ -19,9 +20,27 @@ pub data Definitions {
 
 pub data Deck { name: Text, starts_shuffled: Bool }
 
-// What players read when a card is shown or an envelope is opened. The effects happen when the card
-// is drawn or the envelope is opened.
-pub data Face { lines: List<Text> = [], effects: List<Effect> = [] }
+// What's printed on a card or a letter. The effects happen, and any options leave a choice, when
+// the card is drawn or the envelope is opened.
+pub data Face { lines: List<Text> = [], effects: List<Effect> = [], options: Options = [] }
+
+// One of them needs nothing, and no other has its name, so a choice can always be answered.
+pub type Options = List<Option> where it.is_empty() or (has_free_option(it) and names_differ(it))
+
+pub data Option {
+  name: Text,
+  label: Text,
+  needs: CardId? = none,          // Some player has to hold this card.
+  outcome: Outcome = Outcome {},  // This stays hidden until the option is chosen.
+}
+
+pub data Outcome { lines: List<Text> = [], effects: List<Effect> = [] }
+
+fn has_free_option(options: [Option]) -> Bool { options.any(option => option.needs is none) }
+
+fn names_differ(options: [Option]) -> Bool {
+  Set.of(options.map(option => unicode.name_key(option.name))).size == options.size
+}
 
 pub data Envelope {
   name: Text,

@@ -1,7 +1,8 @@
 // Reads the publisher's file, whose format is in README.md.
 import unicode
 import ./definitions {
-  Card, CardId, Deck, DeckId, Definitions, Destination, Effect, Envelope, EnvelopeId, Face, Sealed,
+  Card, CardId, Deck, DeckId, Definitions, Destination, Effect, Envelope, EnvelopeId, Face, Option,
+  Options, Sealed,
 }
 
 pub data Mistake { line_number: Int, problem: Problem }
@@ -10,13 +11,15 @@ pub data Mistake { line_number: Int, problem: Problem }
 pub table Problem  | message: LogLine {
   no_title         | "the file has to begin with: campaign TITLE"
   unprintable      | "the line has a control character"
-  unknown_line     | "expected a deck, an envelope, a card, > TEXT or then EFFECT"
+  unknown_line     | "expected a deck, an envelope, a card, an option, > TEXT or then EFFECT"
   repeated_name    | "that name is already taken"
   reserved_name    | "a card can't be named this"
   stray_card       | "a card has to follow a deck or an envelope"
   deck_card        | "in a deck, expected: card NAME: TITLE"
   envelope_card    | "in an envelope, expected: card NAME for DECK: TITLE, or into in place of for"
   stray_face       | "text and effects have to follow a card or an envelope"
+  stray_option     | "an option has to follow a card or an envelope"
+  no_free_option   | "one of its options has to need nothing"
   unknown_effect   | "expected draw, open, discard, destroy, shuffle or reshuffle, and a name"
   unknown_deck     | "there's no such deck"
   unknown_envelope | "there's no such envelope"
@@ -27,6 +30,7 @@ type Statement =
   | deck(Deck)
   | envelope(Envelope)
   | card(CardHeading)
+  | option(name: Text, label: Text, needs: Text?)
   | text(Text)
   | effect(verb: Text, name: Text)
 
@@ -47,10 +51,17 @@ pub fn parse(file: Str) -> Definitions fails Mistake {
     statements.push((line_number, statement))
   }
 
+  var heading_line_number = title_line_number
   for (line_number, statement) in statements {
+    if statement is :deck(_) | :envelope(_) | :card(_) {
+      at_line(heading_line_number, () => reader.finish_face())
+      heading_line_number = line_number
+    }
+
     at_line(line_number, () => reader.define(statement))
   }
 
+  at_line(heading_line_number, () => reader.finish_face())
   reader.definitions
 }
 
@@ -102,6 +113,8 @@ fn parse_statement(line: Str) -> Statement {
       :card(CardHeading { name, title: caption, bound_for: (:hand, deck) })
     ["card", name, "into", deck] =>
       :card(CardHeading { name, title: caption, bound_for: (:deck, deck) })
+    ["option", name] => :option(name, caption, none)
+    ["option", name, "needs", card] => :option(name, caption, card)
     else => fail Problem.unknown_line
   }
 }
@@ -126,8 +139,10 @@ type Reader {
   decks: Names = Names {},
   envelopes: Names = Names {},
   cards: Names = Names {},
-  section: Section? = none,  // The deck or envelope that's being read.
-  card: CardId? = none,      // The card that's being read, in that section.
+  section: Section? = none,    // The deck or envelope that's being read.
+  card: CardId? = none,        // The card that's being read, in that section.
+  options: List<Option> = [],  // Those read so far for that card, or for the envelope's letter.
+  option_names: Names = Names {},
 }
 
 fn Reader.declare(edit self, statement: Statement) {
@@ -136,7 +151,7 @@ fn Reader.declare(edit self, statement: Statement) {
     :envelope(envelope) => @envelopes.add(envelope.name)
     :card(heading) if is_this(heading.name) => fail Problem.reserved_name
     :card(heading) => @cards.add(heading.name)
-    :text(_) | :effect(_, _) => {}
+    :option(_, _, _) | :text(_) | :effect(_, _) => {}
   }
 }
 
@@ -154,12 +169,37 @@ fn Reader.define(edit self, statement: Statement) {
       @card = @card_named(heading.name)
       @definitions.cards.push(@new_card(heading))
     }
-    :text(text) => @change_face(face => face.lines.push(text))
+    :option(name, label, needs) => @add_option(name, label, needs)
+    :text(text) => if edit @options.last() is some(option) {
+      option.outcome.lines.push(text)
+    } else {
+      @change_face(face => face.lines.push(text))
+    }
     :effect(verb, name) => {
       effect = @effect(verb, name)
-      @change_face(face => face.effects.push(effect))
+      if edit @options.last() is some(option) {
+        option.outcome.effects.push(effect)
+      } else {
+        @change_face(face => face.effects.push(effect))
+      }
     }
   }
+}
+
+fn Reader.add_option(edit self, name: Str, label: Str, needs: Str?) {
+  if @card is none and @section is not some(:envelope(_)) { fail Problem.stray_option }
+  @option_names.add(name)
+  var option = Option { name, label }
+  if needs is some(card) { option.needs = @card_named(card) }
+  @options.push(option)
+}
+
+// Gives the card or letter that has just ended its options.
+fn Reader.finish_face(edit self) {
+  if @options.is_empty() { return }
+  options = Options.of(replace(edit @options, [])) else fail Problem.no_free_option
+  @option_names = Names {}
+  @change_face(face => { face.options = options })
 }
 
 fn Reader.new_card(self, heading: CardHeading) -> Card {

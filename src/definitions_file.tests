@@ -1,3 +1,5 @@
+import ./definitions { Outcome }
+
 const sample: [u8] = embed "../campaigns/lighthouse.txt"
 
 test "decks, envelopes and cards are read, and a name may be used before it's defined" {
@@ -73,8 +75,65 @@ test "a mistake is reported with its line" {
     ("envelope e: E\nthen draw d", :unknown_deck),
     ("envelope e: E\nthen open f", :unknown_envelope),
     ("envelope e: E\nthen destroy this", :unknown_card),
+    ("\noption a: A", :stray_option),
+    ("deck d\noption a: A", :stray_option),
+    ("envelope e: E\noption a", :unknown_line),
+    ("envelope e: E\noption a b: A", :unknown_line),
+    ("envelope e: E\noption a needs: A", :unknown_line),
+    ("envelope e: E\noption a needs coin: A", :unknown_card),
+    ("envelope e: E\noption a needs this: A", :unknown_card),
   )
   expect parse("campaign T\n{lines}") fails Mistake { line_number: 3, problem }
+}
+
+test "an option's outcome runs to the next option or heading" {
+  read = parse("""
+    campaign T
+    envelope note: N
+      > Friend or foe?
+      option pay needs KEY: Say: friend.
+        then open note
+      option foe:
+    card key for d: Key
+      then discard this
+      option pay needs this: Turn it.
+        > It snaps.
+        then destroy this
+        > Oh dear.
+      option this: Leave it.
+    envelope other: O
+      > Hello.
+    deck d
+    """)
+  key = CardId(0)
+  opens = Outcome { effects: [:open(EnvelopeId(0))] }
+  pay = Option { name: "pay", label: "Say: friend.", needs: key, outcome: opens }
+  expect read.envelopes[0].face
+    == Face { lines: ["Friend or foe?"], options: [pay, Option { name: "foe", label: "" }] }
+  snaps = Outcome { lines: ["It snaps.", "Oh dear."], effects: [:destroy(key)] }
+  turn = Option { name: "pay", label: "Turn it.", needs: key, outcome: snaps }
+  leave = Option { name: "this", label: "Leave it." }
+  expect read.cards[0].face == Face { effects: [:discard(key)], options: [turn, leave] }
+  expect read.envelopes[1].face == Face { lines: ["Hello."] }
+}
+
+test "an option doesn't join the last card of the deck before, or repeat a name" {
+  file = "campaign T\ndeck d\ncard a: A\noption wait: W\n"
+  expect parse("{file}deck e\noption go: G") fails Mistake {
+    line_number: 6,
+    problem: :stray_option,
+  }
+
+  expect parse("{file}option WAIT: W") fails Mistake { line_number: 5, problem: :repeated_name }
+}
+
+test "a card or a letter whose options all need something is refused at its heading" {
+  heading = each("card b: B", "envelope e: E")
+  next = each("", "card c for d: C", "envelope f: F", "deck g")
+  options = "> Text\noption x needs a: X\noption y needs a: Y"
+  expect parse(
+    "campaign T\ndeck d\ncard a: A\noption z: Z\n{heading}\n{options}\n{next}"
+  ) fails Mistake { line_number: 5, problem: :no_free_option }
 }
 
 test "a damaged file is read or refused, and never panics" (position: u16, new_byte: u8?) {

@@ -25,6 +25,35 @@ test "check counts what a file has, or says what's wrong with it" with scenarios
   })
 }
 
+test "check and new refuse a choice that can't be answered, and a repeated option" with scenarios {
+  stuck = """
+    campaign Stuck
+    deck road
+    card coin: Old Coin
+    card ferry: The Ferryman
+      > He holds out a hand.
+      option pay needs coin: Pay him.
+    card dog: A Dog
+    """
+  twice = """
+    campaign Twice
+    deck road
+    card gate: A Toll Gate
+      option wait: Sit down.
+    card dog: A Dog
+      option wait: Stand still.
+      option WAIT: Keep standing.
+    """
+  command = each("check bad.txt", "new bad.txt game Ann")
+  on_machine(() => {
+    write_file("bad.txt", stuck)
+    expect run_command(command) == failure("line 4: one of its options has to need nothing")
+    write_file("bad.txt", twice)
+    expect run_command(command) == failure("line 7: that name is already taken")
+    expect read_file_bytes("game/campaign.save") is none
+  })
+}
+
 test "new starts a campaign, but never over another" with scenarios {
   on_machine(() => {
     expect run_command("new lighthouse.txt game Ann Bo")
