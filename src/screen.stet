@@ -4,7 +4,7 @@ part proofs/screen
 
 import ./board { Pile }
 import ./campaign { Campaign, Turn, UndoRefusal }
-import ./definitions { CardId, DeckId, Effect, EnvelopeId, Face }
+import ./definitions { CardId, DeckId, Effect, EnvelopeId, Face, Option }
 import ./moves { Event, Refusal }
 import ./requests { Misreading, Verb, View }
 import ./secrecy { look_alike }
@@ -91,8 +91,8 @@ fn envelope_face(setup: Setup, envelope: EnvelopeId) -> Text {
   face_text(setup, setup.definitions.envelopes[envelope].face, "When opened")
 }
 
-// The effects are printed with the text. Otherwise, drawing a card that was peeked at would show
-// what it does for the first time, in a move that can be undone.
+// The effects and options are printed with the text. Otherwise, drawing a card that was peeked at
+// would show what it does for the first time, in a move that can be undone.
 fn face_text(setup: Setup, face: Face, occasion: Str) -> Text {
   var text = face.lines.map(line => "  | {line}\n").join("")
   if not face.effects.is_empty() {
@@ -100,7 +100,12 @@ fn face_text(setup: Setup, face: Face, occasion: Str) -> Text {
     text.add("  | {occasion}: {effects}.\n")
   }
 
-  text
+  text + face.options.map(option => option_line(setup, option)).join("")
+}
+
+fn option_line(setup: Setup, option: Option) -> Text {
+  card = option.needs else return "  | Option {option.name}: {option.label}\n"
+  "  | Option {option.name} (needs {setup.definitions.cards[card].name}): {option.label}\n"
 }
 
 fn effect_text(setup: Setup, effect: Effect) -> Text {

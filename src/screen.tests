@@ -59,6 +59,38 @@ test "a peek shows a card's effects along with its text" {
   expect view(campaign, :card(a)) == "Anchor [a] is in the d deck.\n{face}"
 }
 
+test "options come last wherever a text is shown, and their outcomes don't" {
+  options = "option Pay needs B: Pay him.\n> He rows.\nthen destroy b\noption swim: Swim.\n> Cold."
+  var campaign = Campaign.new(
+    setup_of("""
+      deck d in order
+      card a: Anchor
+        > It's heavy.
+        then discard this
+      {options}
+      card b: Bell
+      envelope letter: L
+        then destroy a
+      {options}
+      card c for d: Crab
+      {options}
+      """),
+    [1],
+  )
+  campaign.play(:peek(deck, 1))
+  campaign.play(:shuffle(deck))
+  campaign.play(:open(bo, letter))
+  offered = "  | Option Pay (needs b): Pay him.\n  | Option swim: Swim.\n"
+  anchor = "  | It's heavy.\n  | When drawn: discard a.\n{offered}"
+  note = "  | When opened: destroy a.\n{offered}"
+  expect repeats(campaign)
+    == "You peek at Anchor [a].\n{anchor}Bo opens the letter envelope.\n{note}"
+      + "Bo finds Crab [c], which belongs to the d deck.\n{offered}"
+      + "Anchor [a] is searched out and destroyed.\n{anchor}"
+  expect view(campaign, :card(a)) == "Anchor [a] is destroyed.\n{anchor}"
+  expect view(campaign, :envelope(letter)) == "The letter envelope says:\n{note}"
+}
+
 test "an envelope can only be read once it's open" {
   var campaign = new_campaign()
   expect view(campaign, :envelope(letter)) == "Envelope letter: sealed. Open at dusk.\n"

@@ -1,7 +1,7 @@
 // What the players may know of a campaign. This is only for claims.
 import ./board { Board, Pile }
 import ./campaign { Campaign }
-import ./definitions { Definitions, EnvelopeId, Face }
+import ./definitions { CardId, Definitions, EnvelopeId, Face }
 
 // The players couldn't tell the two campaigns apart. All that isn't listed here is a secret, and
 // may differ: the shuffles to come, the order of the face-down cards, the cards that haven't been
@@ -56,11 +56,17 @@ spec fn shown_faces_agree(a: Definitions, b: Definitions, board: Board) -> Bool 
     }
 }
 
-// A face's effects are printed with it, so the names of the cards that they mention are no secret.
+// A face's effects and options are printed with it, so the names of the cards that they mention are
+// no secret.
 spec fn names_agree(a: Definitions, b: Definitions, face: Face) -> Bool {
-  every effect in face.effects {
-    if effect is :discard(card) | :destroy(card) {
-      a.cards.get(Int(card)) is some(x) and b.cards.get(Int(card)) is some(y) and x.name == y.name
+  (every effect in face.effects {
+    if effect is :discard(card) | :destroy(card) { name_agrees(a, b, card) }
+  })
+    and every option in face.options {
+      if option.needs is some(card) { name_agrees(a, b, card) }
     }
-  }
+}
+
+spec fn name_agrees(a: Definitions, b: Definitions, card: CardId) -> Bool {
+  a.cards.get(Int(card)) is some(x) and b.cards.get(Int(card)) is some(y) and x.name == y.name
 }
