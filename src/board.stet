@@ -2,7 +2,7 @@
 import bytes { Bytes }
 import random
 import sha256
-import ./definitions { Card, CardId, DeckId, Definitions, EnvelopeId }
+import ./definitions { Card, CardId, DeckId, Definitions, EnvelopeId, Source }
 import ./setup { PlayerId }
 
 pub type Pile =
@@ -20,6 +20,9 @@ pub data Spot {
   is_face_up: Bool,  // The players know which card lies here, even if it's in a deck.
 }
 
+// A player has to pick one of the options on a card or a letter.
+pub data Choice { player: PlayerId, source: Source }
+
 // Every shuffle of a campaign follows from these random bytes, so it's the same after a restart.
 pub type Secret = List<u8>
 
@@ -27,6 +30,7 @@ pub type Board {
   pub readonly spots: List<Spot>,  // Each card has one, so it can't be in two piles, or in none.
   pub readonly seen: Set<CardId> = Set(),
   pub readonly opened: Set<EnvelopeId> = Set(),
+  pub readonly waiting: List<Choice> = [],  // The oldest is first.
   // How many times a card has been turned over or an envelope opened. A card that was seen before
   // counts again after a shuffle, since its place in the deck is news.
   pub readonly revelations: Int = 0,
@@ -55,6 +59,7 @@ pub spec fn can_follow(before: Board, after: Board) -> Bool {
     and keeps_destroyed(before, after)
     and (every card in before.seen { after.seen.has(card) })
     and (every envelope in before.opened { after.opened.has(envelope) })
+    and before.waiting.is_prefix_of(after.waiting)
     and after.revelations >= before.revelations
     and (after.revelations > before.revelations or shows_nothing_new(before, after))
 }
@@ -152,6 +157,8 @@ pub fn Board.break_seal(edit self, envelope: EnvelopeId) {
   @revelations += 1
 }
 
+pub fn Board.ask(edit self, choice: Choice) { @waiting.push(choice) }
+
 // Moves a card in plain sight, which turns it over if it was face down.
 pub fn Board.put(edit self, card: CardId, pile: Pile, end: End = :top) {
   proved require @spot(card).pile is not :destroyed
@@ -203,7 +210,12 @@ pub fn Board.shuffle(edit self, deck: DeckId) {
 
 // What it takes to go back to an earlier board. It can't make anyone forget a card or reseal an
 // envelope, so it's only for a move that revealed nothing.
-pub type Rewind { changed: Map<Int, Spot>, next_height: Int, shuffles: Int }
+pub type Rewind {
+  changed: Map<Int, Spot>,
+  next_height: Int,
+  shuffles: Int,
+  still_waiting: Size = 0,  // The move left all but this many of the waiting choices.
+}
 
 pub Rewind is Bytes
 
@@ -212,6 +224,7 @@ pub spec fn Rewind.leads(self, from: Board, to: Board) -> Bool {
     and (every i in 0..from.spots.size { to.spots[i] == (@changed.get(i) else from.spots[i]) })
     and to.next_height == @next_height
     and to.shuffles == @shuffles
+    and to.waiting == from.waiting.first_items(@still_waiting)
 }
 
 pub spec fn Rewind.is_sorted_out(self, definitions: Definitions) -> Bool {
@@ -226,6 +239,7 @@ pub spec fn Rewind.agrees_with(self, seen: Set<CardId>) -> Bool {
 
 pub fn Board.rewind_for(self, earlier: Board) -> Rewind {
   proved require earlier.spots.size == @spots.size
+  proved require earlier.waiting.is_prefix_of(@waiting)
   claim every i, spot in result.changed { 0 <= i < @spots.size and spot == earlier.spots[i] }
   claim result.leads(self, earlier)
 
@@ -238,7 +252,12 @@ pub fn Board.rewind_for(self, earlier: Board) -> Rewind {
     if spot != @spots[i] { changed[i] = spot }
   }
 
-  Rewind { changed, next_height: earlier.next_height, shuffles: earlier.shuffles }
+  Rewind {
+    changed,
+    next_height: earlier.next_height,
+    shuffles: earlier.shuffles,
+    still_waiting: earlier.waiting.size,
+  }
 }
 
 pub fn Board.rewind(edit self, rewind: Rewind) {
@@ -248,4 +267,5 @@ pub fn Board.rewind(edit self, rewind: Rewind) {
 
   @spots = List.filled_by(@spots.size, i => rewind.changed.get(i) else @spots[i])
   (@next_height, @shuffles) = (rewind.next_height, rewind.shuffles)
+  @waiting.truncate(rewind.still_waiting)
 }

@@ -61,6 +61,18 @@ test "a shuffle that's taken back comes out the same the next time" {
   expect campaign == shuffled
 }
 
+test "undo removes the choices that a move left, and no others" {
+  var campaign = new_campaign("deck d in order\ncard a: A\noption x: X\ncard b: B\noption x: X")
+  campaign.play(:peek(deck, 2))
+  peeked = copy campaign
+  campaign.play(:draw(ann, deck, 2))
+  campaign.play(:destroy(a))
+  _ = campaign.undo()
+  expect campaign.board.waiting.size == 2
+  _ = campaign.undo()
+  expect campaign == peeked
+}
+
 // Generated games are tiny, so that moves often meet the same card.
 type Two = Int where 0 <= it < 2
 type Six = Int where 0 <= it < 6

@@ -36,6 +36,16 @@ pub data Option {
 
 pub data Outcome { lines: List<Text> = [], effects: List<Effect> = [] }
 
+// What a face is printed on.
+pub type Source = card(CardId) | letter(EnvelopeId)
+
+pub fn Definitions.face(self, source: Source) -> read Face {
+  match source {
+    :card(card) => @cards[card].face
+    :letter(envelope) => @envelopes[envelope].face
+  }
+}
+
 fn has_free_option(options: [Option]) -> Bool { options.any(option => option.needs is none) }
 
 fn names_differ(options: [Option]) -> Bool {

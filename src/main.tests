@@ -137,6 +137,72 @@ test "a campaign carries on from one sitting to the next, and so does undo" with
   })
 }
 
+const ford = """
+  campaign The Ford
+  deck road in order
+  card ferry: The Ferryman
+    > He holds out a hand.
+    then discard this
+    option pay needs coin: Pay him.
+      > He rows you over.
+      then destroy coin
+    option swim: Swim for it.
+      > Something glints in the mud.
+      then draw loot
+  card gate: A Toll Gate
+    option wait: Sit down.
+    option knock: Knock.
+      > A note slides under the door.
+      then open note
+      then destroy this
+  card dog: A Dog
+    option pat: Pat it.
+      > It bites.
+    option wait: Stand still.
+  deck loot in order
+  card coin: Old Coin
+  locked envelope note: Wait until you are told.
+    > Friend or foe?
+    option friend: Say friend.
+      > The gate swings open.
+      then discard key
+    option foe: Say foe.
+      > Boiling oil.
+  card key for loot: Gate Key
+    option turn: Turn it.
+      > It snaps.
+  """
+
+const ford_welcome = "The Ford. Type help for the commands.\n"
+const ferry_waits = "Ann must choose for The Ferryman [ferry]: pay, swim.\n"
+
+fn at_the_ford(scene: fn()) {
+  on_machine(() => {
+    write_file("ford.txt", ford)
+    expect run_command("new ford.txt game Ann Bo")
+      == CommandResult { stdout: "The Ford is shuffled and ready to play.\n" }
+    scene()
+  })
+}
+
+test "the waiting line ends the welcome, the table, a move and an undo, and nothing else"
+    with scenarios {
+  at_the_ford(() => {
+    expect play("draw ann road 2").ends_with("  | Option knock: Knock.\n{ferry_waits}")
+    expect play("table").ends_with("Destroyed: nothing\n{ferry_waits}")
+    expect play("ok\nseen\nhistory\nhelp\ncard ferry\nenvelope note").count(ferry_waits) == 1
+    expect play("destroy ferry\ndestroy ferry\nundo\nundo\ndraw cy road\npeek road 9") == """
+      {ford_welcome}Your last move was number 1: Ann draws The Ferryman [ferry].
+      {ferry_waits}The Ferryman [ferry] is destroyed.
+      {ferry_waits}The Ferryman [ferry] has left play forever.
+      Taken back: The Ferryman [ferry] is destroyed.
+      {ferry_waits}The last move revealed something, so it can't be taken back.
+      There's no such player. The players are Ann, Bo.
+      {ferry_waits}
+      """
+  })
+}
+
 // An earlier build made this save of the sample, and showed these cards for the lines below.
 const earlier_save: [u8] = embed "../test/golden/earlier.save"
 const earlier_output: [u8] = embed "../test/golden/earlier.txt"

@@ -1,5 +1,5 @@
 // The moves that players can make, and what each does to the board.
-import ./board { Board, End, Pile, can_follow }
+import ./board { Board, Choice, End, Pile, can_follow }
 import ./definitions { Card, CardId, DeckId, Definitions, Effect, EnvelopeId }
 import ./setup { PlayerId }
 
@@ -82,6 +82,7 @@ pub type Refusal =
   | already_there(CardId)
   | already_open(EnvelopeId)
   | locked(EnvelopeId)
+  | must_choose(Choice)
 
 // The refusal names no card that's unseen.
 pub spec fn Refusal.is_public(self, board: Board) -> Bool {
@@ -90,6 +91,10 @@ pub spec fn Refusal.is_public(self, board: Board) -> Bool {
 
 // A refusal leaves no trace, so it may only depend on what the players already know.
 pub fn refusal(definitions: Definitions, board: Board, move: Move) -> Refusal? {
+  if move is :draw(_, _, _) | :peek(_, _) | :open(_, _) and board.waiting.first() is some(choice) {
+    return :must_choose(choice)
+  }
+
   match move {
     :draw(_, deck, count) | :peek(deck, count) => {
       left = board.in_sight(:deck(deck)).size
@@ -184,11 +189,12 @@ fn resolve(
       :draw(deck) => if board.cards_in(:deck(deck)).first() is some(card) {
         board.put(card, :hand(player))
         events.push(:drew(player, card))
-        effects = definitions.cards[card].face.effects
+        face = definitions.cards[card].face
         if not drawn.has(card) {
           drawn.add(card)
-          pending.append(effects.reversed())
-        } else if not effects.is_empty() {
+          ask(definitions, edit board, Choice { player, source: :card(card) })
+          pending.append(face.effects.reversed())
+        } else if not face.effects.is_empty() or not face.options.is_empty() {
           events.push(:effects_skipped(card))
         }
       } else {
@@ -196,6 +202,7 @@ fn resolve(
       }
       :open(envelope) => if not board.opened.has(envelope) {
         events.append(open(definitions, edit board, player, envelope))
+        ask(definitions, edit board, Choice { player, source: :letter(envelope) })
         pending.append(definitions.envelopes[envelope].face.effects.reversed())
       }
       :discard(card) => if board.spot(card).pile is :hand(_) {
@@ -210,6 +217,10 @@ fn resolve(
   }
 
   events
+}
+
+fn ask(definitions: Definitions, edit board: Board, choice: Choice) {
+  if not definitions.face(choice.source).options.is_empty() { board.ask(choice) }
 }
 
 fn open(

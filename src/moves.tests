@@ -125,3 +125,64 @@ test "a card that draws itself doesn't go on forever" {
   expect game.make(:draw(ann, deck, 1))
     == [:drew(ann, a), :discarded(a), :reshuffled(deck), :drew(ann, a), :effects_skipped(a)]
 }
+
+test "choices queue as their cards and letters are shown, and the move still finishes" {
+  var game = Game("""
+    deck d in order
+    card a: A
+      then open letter
+      then draw d
+      then destroy this
+      option x: X
+    card b: B
+      option x: X
+    card c: C
+    locked envelope letter: L
+      then destroy hidden
+      option x: X
+    card found for d: F
+      option x: X
+    deck e
+    card hidden: H
+      option x: X
+    """)
+  expect game.make(:draw(bo, deck, 2)).last() == :drew(bo, c)
+  sources = game.board.waiting.map(choice => choice.source)
+  expect sources == [:card(a), :letter(letter), :card(b)]
+  expect game.board.waiting.all(choice => choice.player == bo)
+}
+
+test "a card asks once in a chain, and again in the next" {
+  var game = Game("""
+    deck d in order
+    card a: A
+      then draw e
+      then discard b
+      then reshuffle e
+      then draw e
+      then discard b
+      then reshuffle e
+    card c: C
+      then draw e
+    deck e
+    card b: B
+      option x: X
+    """)
+  asker = CardId(2)
+  expect game.make(:draw(ann, deck, 2)).count(event => event == :effects_skipped(asker)) == 1
+  expect game.board.waiting.map(choice => choice.source) == [:card(asker), :card(asker)]
+}
+
+test "a waiting choice stops a draw, a peek or an opening, before any other reason does" {
+  var game = Game("deck d in order\ncard a: A\noption x: X\ncard b: B\nlocked envelope letter: L")
+  _ = game.make(:peek(deck, 1))
+  _ = game.make(:draw(ann, deck, 1))
+  move: Move = each(:draw(bo, deck, 1), :draw(bo, deck, 9), :peek(deck, 1), :open(bo, letter))
+  expect refusal(game.definitions, game.board, move)
+    == :must_choose(Choice { player: ann, source: :card(a) })
+  for tidying in [Move.give(a, bo), :discard(a), :shuffle(deck), :destroy(a)] {
+    _ = game.make(tidying)
+  }
+
+  expect game.board.waiting == [Choice { player: ann, source: :card(a) }]
+}

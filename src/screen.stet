@@ -2,9 +2,9 @@
 // A proof can't line up two runs of a loop, so the screen builds its lists by map or filled_by.
 part proofs/screen
 
-import ./board { Pile }
+import ./board { Choice, Pile }
 import ./campaign { Campaign, Turn, UndoRefusal }
-import ./definitions { CardId, DeckId, Effect, EnvelopeId, Face, Option }
+import ./definitions { CardId, DeckId, Effect, EnvelopeId, Face, Option, Source }
 import ./moves { Event, Refusal }
 import ./requests { Misreading, Verb, View }
 import ./secrecy { look_alike }
@@ -27,7 +27,24 @@ pub fn welcome(campaign: Campaign) -> Text {
     )
   }
 
-  text
+  text + reminder(campaign)
+}
+
+// The line about the oldest choice, if any is waiting.
+pub fn reminder(campaign: Campaign) -> Text {
+  choice_line(campaign.setup, campaign.board.waiting.first() else return "")
+}
+
+fn choice_line(setup: Setup, choice: Choice) -> Text {
+  names = setup.definitions.face(choice.source).options.map(option => option.name).join(", ")
+  "{setup.players[choice.player]} must choose for {source_label(setup, choice.source)}: {names}.\n"
+}
+
+fn source_label(setup: Setup, source: Source) -> Text {
+  match source {
+    :card(card) => setup.card_label(card)
+    :letter(envelope) => "the {setup.envelope_name(envelope)} envelope"
+  }
 }
 
 fn repeats(campaign: Campaign) -> Text {
@@ -122,7 +139,7 @@ fn effect_text(setup: Setup, effect: Effect) -> Text {
 pub fn view(campaign: Campaign, which: View) -> Text {
   setup = campaign.setup
   match which {
-    :overview => overview(campaign)
+    :overview => overview(campaign) + reminder(campaign)
     :card(card) => "{whereabouts(campaign, card)}\n{card_face(setup, card)}"
     :envelope(envelope) if campaign.board.opened.has(envelope) =>
       "The {setup.envelope_name(envelope)} envelope says:\n{envelope_face(setup, envelope)}"
@@ -217,6 +234,7 @@ pub fn refusal(setup: Setup, reason: Refusal) -> Text {
     :already_open(envelope) => "The {setup.envelope_name(envelope)} envelope is open already.\n"
     :locked(envelope) =>
       "The {setup.envelope_name(envelope)} envelope is locked. The game will open it.\n"
+    :must_choose(choice) => choice_line(setup, choice)
   }
 }
 

@@ -150,8 +150,9 @@ fn wording(campaign: Campaign, reply: Reply) -> Text {
     :welcome => screen.welcome(campaign)
     :prompt => screen.prompt(campaign)
     :end_of_prompt => "\n"
-    :last_turn => screen.in_full(setup, campaign.history[campaign.history.size - 1])
-    :took_back(turn) => screen.in_brief(setup, turn, "Taken back: ")
+    :last_turn =>
+      screen.in_full(setup, campaign.history[campaign.history.size - 1]) + screen.reminder(campaign)
+    :took_back(turn) => screen.in_brief(setup, turn, "Taken back: ") + screen.reminder(campaign)
     :confirmed => "Noted. Nothing so far will be repeated.\n"
     :view(view) => screen.view(campaign, view)
     :misread(reason) => screen.misreading(setup, reason)
