@@ -2,7 +2,7 @@
 import bytes { Bytes }
 import random
 import sha256
-import ./definitions { Card, CardId, DeckId, Definitions, EnvelopeId, Source }
+import ./definitions { Card, CardId, DeckId, Definitions, EnvelopeId, OptionId, Source }
 import ./setup { PlayerId }
 
 pub type Pile =
@@ -30,9 +30,10 @@ pub type Board {
   pub readonly spots: List<Spot>,  // Each card has one, so it can't be in two piles, or in none.
   pub readonly seen: Set<CardId> = Set(),
   pub readonly opened: Set<EnvelopeId> = Set(),
-  pub readonly waiting: List<Choice> = [],  // The oldest is first.
-  // How many times a card has been turned over or an envelope opened. A card that was seen before
-  // counts again after a shuffle, since its place in the deck is news.
+  pub readonly waiting: List<Choice> = [],     // The oldest is first.
+  pub readonly chosen: Set<OptionId> = Set(),  // The players have seen these options' outcomes.
+  // How many times a card has been turned over, an envelope opened or a new outcome shown. A card
+  // that was seen before counts again after a shuffle, since its place in the deck is news.
   pub readonly revelations: Int = 0,
   next_height: Int,  // Every height is nearer to 0 than this.
   shuffles: Int = 0,
@@ -59,7 +60,7 @@ pub spec fn can_follow(before: Board, after: Board) -> Bool {
     and keeps_destroyed(before, after)
     and (every card in before.seen { after.seen.has(card) })
     and (every envelope in before.opened { after.opened.has(envelope) })
-    and before.waiting.is_prefix_of(after.waiting)
+    and (every option in before.chosen { after.chosen.has(option) })
     and after.revelations >= before.revelations
     and (after.revelations > before.revelations or shows_nothing_new(before, after))
 }
@@ -73,9 +74,15 @@ pub spec fn keeps_destroyed(before: Board, after: Board) -> Bool {
 pub spec fn shows_nothing_new(before: Board, after: Board) -> Bool {
   identical(after.seen, before.seen)
     and identical(after.opened, before.opened)
+    and identical(after.chosen, before.chosen)
     and every i in 0..before.spots.size {
       if after.spots[i].is_face_up { before.spots[i].is_face_up }
     }
+}
+
+// But for those that were answered, the choices that waited before still do, and are still first.
+pub spec fn keeps_choices(before: Board, after: Board, answered: Size) -> Bool {
+  answered <= before.waiting.size and before.waiting[answered..].is_prefix_of(after.waiting)
 }
 
 // No card is in another deck than its own, or in another deck's discard pile.
@@ -159,6 +166,12 @@ pub fn Board.break_seal(edit self, envelope: EnvelopeId) {
 
 pub fn Board.ask(edit self, choice: Choice) { @waiting.push(choice) }
 
+// Ends the oldest choice.
+pub fn Board.answer(edit self, option: OptionId) {
+  _ = @waiting.remove(0)
+  if @chosen.add(option) { @revelations += 1 }
+}
+
 // Moves a card in plain sight, which turns it over if it was face down.
 pub fn Board.put(edit self, card: CardId, pile: Pile, end: End = :top) {
   proved require @spot(card).pile is not :destroyed
@@ -208,13 +221,14 @@ pub fn Board.shuffle(edit self, deck: DeckId) {
   }
 }
 
-// What it takes to go back to an earlier board. It can't make anyone forget a card or reseal an
-// envelope, so it's only for a move that revealed nothing.
+// What it takes to go back to an earlier board. It can't make anyone forget a card or an outcome,
+// or reseal an envelope, so it's only for a move that revealed nothing.
 pub type Rewind {
   changed: Map<Int, Spot>,
   next_height: Int,
   shuffles: Int,
-  still_waiting: Size = 0,  // The move left all but this many of the waiting choices.
+  answered: List<Choice> = [],  // These go back to the front of the queue.
+  still_waiting: Size = 0,      // The move left all but this many of the waiting choices.
 }
 
 pub Rewind is Bytes
@@ -224,7 +238,7 @@ pub spec fn Rewind.leads(self, from: Board, to: Board) -> Bool {
     and (every i in 0..from.spots.size { to.spots[i] == (@changed.get(i) else from.spots[i]) })
     and to.next_height == @next_height
     and to.shuffles == @shuffles
-    and to.waiting == from.waiting.first_items(@still_waiting)
+    and to.waiting == @answered + from.waiting.first_items(@still_waiting)
 }
 
 pub spec fn Rewind.is_sorted_out(self, definitions: Definitions) -> Bool {
@@ -237,9 +251,9 @@ pub spec fn Rewind.agrees_with(self, seen: Set<CardId>) -> Bool {
   every i, spot in @changed { spot.agrees_with(seen, i) }
 }
 
-pub fn Board.rewind_for(self, earlier: Board) -> Rewind {
+pub fn Board.rewind_for(self, earlier: Board, answered: Size) -> Rewind {
   proved require earlier.spots.size == @spots.size
-  proved require earlier.waiting.is_prefix_of(@waiting)
+  proved require keeps_choices(earlier, self, answered)
   claim every i, spot in result.changed { 0 <= i < @spots.size and spot == earlier.spots[i] }
   claim result.leads(self, earlier)
 
@@ -256,7 +270,8 @@ pub fn Board.rewind_for(self, earlier: Board) -> Rewind {
     changed,
     next_height: earlier.next_height,
     shuffles: earlier.shuffles,
-    still_waiting: earlier.waiting.size,
+    answered: copy earlier.waiting[..answered],
+    still_waiting: earlier.waiting.size - answered,
   }
 }
 
@@ -267,5 +282,5 @@ pub fn Board.rewind(edit self, rewind: Rewind) {
 
   @spots = List.filled_by(@spots.size, i => rewind.changed.get(i) else @spots[i])
   (@next_height, @shuffles) = (rewind.next_height, rewind.shuffles)
-  @waiting.truncate(rewind.still_waiting)
+  @waiting = rewind.answered + @waiting.first_items(rewind.still_waiting)
 }

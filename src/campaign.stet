@@ -80,7 +80,7 @@ pub fn Campaign.play(edit self, move: Move) fails moves.Refusal uses nothing {
     @rewinds.clear()
     @unconfirmed.push(turn)
   } else {
-    @rewinds.push(@board.rewind_for(before))
+    @rewinds.push(@board.rewind_for(before, move.choices_answered()))
   }
 }
 

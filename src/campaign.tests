@@ -73,6 +73,47 @@ test "undo removes the choices that a move left, and no others" {
   expect campaign == peeked
 }
 
+test "an option is a revelation the first time, on each card or letter, even with no outcome" {
+  var campaign =
+    new_campaign("deck d in order\ncard a: A\noption x: X\noption y: Y\nenvelope e: E\noption x: X")
+  campaign.play(:open(ann, EnvelopeId(0)))
+  campaign.play(:choose("x"))
+  expect campaign.undo() fails :revealed
+  for (name, is_new) in [("x", true), ("y", true), ("x", false), ("y", false)] {
+    campaign.play(:draw(ann, deck, 1))
+    campaign.play(:choose(name))
+    expect campaign.last_turn().is_revelation == is_new
+    campaign.play(:put_back(a, :top))
+  }
+}
+
+test "a choice that's taken back waits first again, and those that it left are gone" {
+  var campaign = new_campaign("""
+    deck d in order
+    card a: A
+      option x: X
+        then draw d
+    card b: B
+      option y: Y
+    card c: C
+      option z: Z
+    """)
+  campaign.play(:draw(bo, deck, 2))
+  for name in ["x", "y", "z"] { campaign.play(:choose(name)) }
+  for card in [CardId(2), b, a] { campaign.play(:put_back(card, :top)) }
+  campaign.play(:draw(ann, deck, 2))
+  asked = copy campaign
+  campaign.play(:choose("x"))
+  expect campaign.board.waiting.map(choice => choice.source) == [:card(b), :card(CardId(2))]
+  _ = campaign.undo()
+  expect campaign == asked
+
+  // Now the same option turns a card over.
+  campaign.play(:shuffle(deck))
+  campaign.play(:choose("x"))
+  expect campaign.undo() fails :revealed
+}
+
 // Generated games are tiny, so that moves often meet the same card.
 type Two = Int where 0 <= it < 2
 type Six = Int where 0 <= it < 6
@@ -172,6 +213,7 @@ fn Observer.hear(edit self, event: Event) -> Bool {
     :added(into, _) => @mix(:envelope(EnvelopeId(1)), into)
     :opened(_, _) => true
     :ran_out(_) | :effects_skipped(_) => false
+    :chose(_, _) => panic("the tiny games have no options")
   }
 }
 

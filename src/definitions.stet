@@ -39,6 +39,14 @@ pub data Outcome { lines: List<Text> = [], effects: List<Effect> = [] }
 // What a face is printed on.
 pub type Source = card(CardId) | letter(EnvelopeId)
 
+pub data OptionId { source: Source, number: Size }
+
+pub fn Definitions.option(self, id: OptionId) -> read Option { @face(id.source).options[id.number] }
+
+pub fn Face.find_option(self, name: Str) -> Size? {
+  @options.find_where(option => unicode.name_key(option.name) == unicode.name_key(name))
+}
+
 pub fn Definitions.face(self, source: Source) -> read Face {
   match source {
     :card(card) => @cards[card].face

@@ -87,6 +87,7 @@ pub fn line_for(setup: Setup, move: Move) -> Text {
     :shuffle(deck) => "shuffle {setup.deck_name(deck)}"
     :reshuffle(deck) => "reshuffle {setup.deck_name(deck)}"
     :open(player, envelope) => "open {setup.players[player]} {setup.envelope_name(envelope)}"
+    :choose(name) => "choose {name}"
   }
 }
 

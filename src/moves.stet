@@ -1,6 +1,6 @@
 // The moves that players can make, and what each does to the board.
 import ./board { Board, Choice, End, Pile, can_follow }
-import ./definitions { Card, CardId, DeckId, Definitions, Effect, EnvelopeId }
+import ./definitions { Card, CardId, DeckId, Definitions, Effect, EnvelopeId, OptionId }
 import ./setup { PlayerId }
 
 pub type Count = Int where it >= 1
@@ -15,6 +15,11 @@ pub type Move =
   | shuffle(DeckId)
   | reshuffle(DeckId)
   | open(PlayerId, EnvelopeId)
+  | choose(name: Text)  // Answers the oldest choice.
+
+pub fn Move.choices_answered(self) -> Size {
+  if self is :choose(_) { 1 } else { 0 }
+}
 
 // The move names no card that's unseen.
 pub spec fn Move.is_public(self, board: Board) -> Bool {
@@ -24,7 +29,9 @@ pub spec fn Move.is_public(self, board: Board) -> Bool {
 }
 
 // The move only rearranges cards, so a mistake in it can always be taken back.
-pub spec fn Move.is_tidying(self) -> Bool { self is not :draw(_, _, _) | :peek(_, _) | :open(_, _) }
+pub spec fn Move.is_tidying(self) -> Bool {
+  self is not :draw(_, _, _) | :peek(_, _) | :open(_, _) | :choose(_)
+}
 
 // Something that the players are told. A move has one or more.
 pub type Event =
@@ -42,6 +49,7 @@ pub type Event =
   | lost(CardId)                // An effect destroyed it while it was face down.
   | ran_out(DeckId)
   | effects_skipped(CardId)
+  | chose(PlayerId, OptionId)
 
 // The card that the event tells the players about.
 pub spec fn Event.card(self) -> CardId? {
@@ -50,18 +58,22 @@ pub spec fn Event.card(self) -> CardId? {
     :peeked(card) | :discarded(card) | :destroyed(card) | :lost(card) | :effects_skipped(card) =>
       card
     :shuffled(_) | :reshuffled(_) | :opened(_, _) | :added(_, _) | :ran_out(_) => none
+    :chose(_, _) => none  // It names its card, but doesn't say where that is.
   }
 }
 
-// The event names no card that was face down on this board, and opens no envelope.
+// The event names no card that was face down on this board, opens no envelope, and shows no new
+// outcome.
 pub spec fn Event.is_old_news(self, board: Board) -> Bool {
   self is not :opened(_, _)
+    and (if self is :chose(_, option) { board.chosen.has(option) })
     and if @card() is some(card) { board.has(card) and board.spot(card).is_face_up }
 }
 
 // The event names only what the players have been shown, so it's safe to tell again.
 pub spec fn Event.is_public(self, board: Board) -> Bool {
   (if @card() is some(card) { board.seen.has(card) })
+    and (if self is :chose(_, option) { board.chosen.has(option) })
     and if self is :opened(_, envelope) { board.opened.has(envelope) }
 }
 
@@ -83,6 +95,8 @@ pub type Refusal =
   | already_open(EnvelopeId)
   | locked(EnvelopeId)
   | must_choose(Choice)
+  | no_choice
+  | needs(CardId)
 
 // The refusal names no card that's unseen.
 pub spec fn Refusal.is_public(self, board: Board) -> Bool {
@@ -113,6 +127,16 @@ pub fn refusal(definitions: Definitions, board: Board, move: Move) -> Refusal? {
     :open(_, envelope) if board.opened.has(envelope) => :already_open(envelope)
     :open(_, envelope) if definitions.envelopes[envelope].is_locked => :locked(envelope)
     :open(_, _) | :shuffle(_) | :reshuffle(_) => none
+    :choose(name) => {
+      choice = board.waiting.first() else return :no_choice
+      face = definitions.face(choice.source)
+      number = face.find_option(name) else return :must_choose(choice)
+      if face.options[number].needs is some(card) and board.spot(card).pile is not :hand(_) {
+        :needs(card)
+      } else {
+        none
+      }
+    }
   }
 }
 
@@ -129,7 +153,8 @@ pub fn make(definitions: Definitions, edit board: Board, move: Move) -> List<Eve
   if refusal(definitions, board, move) is some(reason) { fail reason }
   match move {
     :draw(player, deck, count) => draw(definitions, edit board, player, deck, count)
-    :open(player, envelope) => resolve(definitions, edit board, player, :open(envelope))
+    :open(player, envelope) => resolve(definitions, edit board, player, [:open(envelope)])
+    :choose(name) => choose(definitions, edit board, name)
     :peek(deck, count) => peek(edit board, deck, count)
     :discard(card) => discard(definitions, edit board, card)
     :destroy(card) => destroy(edit board, card)
@@ -160,26 +185,42 @@ fn draw(
 
   var events = List<Event>()
   for _ in 0..count {
-    events.append(resolve(definitions, edit board, player, :draw(deck)))
+    events.append(resolve(definitions, edit board, player, [:draw(deck)]))
   }
 
   events
 }
 
-// Carries out an effect and all that it sets off, depth first. This never refuses, since that would
-// tell the players about a hidden card and leave it where it was. It ends because an envelope only
-// opens once, and a card only sets off its effects once in a chain.
+fn choose(definitions: Definitions, edit board: Board, name: Str) -> List<Event> {
+  proved require board.is_sorted_out(definitions)
+  claim is_fair(old board, board, result)
+  claim board.is_sorted_out(definitions)
+
+  Choice { player, source } = board.waiting[0]
+  number = definitions.face(source).find_option(name) else panic("the move wasn't refused")
+  option = OptionId { source, number }
+  board.answer(option)
+  var events: List<Event> = [:chose(player, option)]
+  events.append(
+    resolve(definitions, edit board, player, definitions.option(option).outcome.effects)
+  )
+  events
+}
+
+// Carries out the effects and all that they set off, depth first, as one chain. This never refuses,
+// since that would tell the players about a hidden card and leave it where it was. It ends because
+// an envelope only opens once, and a card only sets off its effects once in a chain.
 fn resolve(
   definitions: Definitions,
   edit board: Board,
   player: PlayerId,
-  first: Effect,
+  effects: [Effect],
 ) -> List<Event> {
   proved require board.is_sorted_out(definitions)
   claim is_fair(old board, board, result)
   claim board.is_sorted_out(definitions)
 
-  var pending: List<Effect> = [first]
+  var pending = effects.reversed()
   var drawn = Set<CardId>(), events = List<Event>()
   while pending.pop() is some(effect) {
     invariant is_fair(old board, board, events)

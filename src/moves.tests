@@ -186,3 +186,34 @@ test "a waiting choice stops a draw, a peek or an opening, before any other reas
 
   expect game.board.waiting == [Choice { player: ann, source: :card(a) }]
 }
+
+test "an option needs its card in any hand, and its effects are one new chain for the chooser" {
+  var game = Game("""
+    deck d in order
+    card a: A
+      then draw d
+      option Pay needs b: Pay.
+        then discard this
+        then reshuffle d
+        then draw d
+        then discard this
+        then reshuffle d
+        then draw d
+      option go: Go.
+    card b: B
+    """)
+  expect game.make(:choose("go")) fails :no_choice
+  _ = game.make(:draw(bo, deck, 1))
+  expect game.make(:choose("stay")) fails :must_choose(_)
+  _ = game.make(:discard(b))
+  expect refusal(game.definitions, game.board, :choose("pay")) == :needs(b)
+  _ = game.make(:give(b, ann))
+  redraw: List<Event> = [:discarded(a), :reshuffled(deck), :drew(bo, a)]
+  expect game.make(:choose("pay"))
+    == [Event.chose(bo, OptionId { source: :card(a), number: 0 })]
+      + redraw
+      + [:ran_out(deck)]
+      + redraw
+      + [:effects_skipped(a)]
+  expect game.board.waiting == [Choice { player: bo, source: :card(a) }]
+}

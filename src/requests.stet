@@ -15,6 +15,7 @@ pub table Verb | word: Str   | operands: Str         | purpose: Str {
   shuffle      | "shuffle"   | "DECK"                | "shuffle a deck"
   reshuffle    | "reshuffle" | "DECK"                | "shuffle its discard pile back in"
   open         | "open"      | "PLAYER ENVELOPE"     | "open a sealed envelope"
+  choose       | "choose"    | "OPTION"              | "answer the oldest choice that's waiting"
   undo         | "undo"      | ""                    | "take back a move that revealed nothing"
   confirm      | "ok"        | ""                    | "say that everyone has read what was revealed"
   overview     | "table"     | ""                    | "show where the cards are"
@@ -67,6 +68,7 @@ pub fn parse(campaign: Campaign, line: Str) -> Request fails Misreading {
     (:reshuffle, [deck]) => :move(:reshuffle(find_deck(campaign, deck)))
     (:open, [player, envelope]) =>
       :move(:open(find_player(campaign, player), find_envelope(campaign, envelope)))
+    (:choose, [option]) => :move(:choose(option))
     (:undo, []) => :undo
     (:confirm, []) => :confirm
     (:overview, []) => :look(:overview)

@@ -22,6 +22,7 @@ expect request("destroy a") == :move(:destroy(a))
 expect request("return a top") == :move(:put_back(a, :top))
 expect request("shuffle d") == :move(:shuffle(deck))
 expect request("reshuffle d") == :move(:reshuffle(deck))
+expect request("choose SWIM") == :move(:choose("swim"))
 expect request("undo") == :undo
 expect request(" OK ") == :confirm
 expect request("table") == :look(:overview)
@@ -34,6 +35,7 @@ expect request("ok then") fails :usage(:confirm)
 expect request("draw {each("an", "anna")} d") fails :unknown_player
 
 expect request(each("", "dance")) fails :unknown_verb
+expect request(each("choose", "choose a b")) fails :usage(:choose)
 expect request("undo 2") fails :usage(:undo)
 expect request("return a middle") fails :usage(:put_back)
 expect request("peek d {each("0", "-1", "x", "99999999999999999999")}") fails :bad_count

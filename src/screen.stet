@@ -4,7 +4,7 @@ part proofs/screen
 
 import ./board { Choice, Pile }
 import ./campaign { Campaign, Turn, UndoRefusal }
-import ./definitions { CardId, DeckId, Effect, EnvelopeId, Face, Option, Source }
+import ./definitions { CardId, DeckId, Effect, EnvelopeId, Face, Option, OptionId, Source }
 import ./moves { Event, Refusal }
 import ./requests { Misreading, Verb, View }
 import ./secrecy { look_alike }
@@ -88,6 +88,10 @@ fn sentence(setup: Setup, event: Event) -> Text {
       "The {setup.deck_name(deck)} deck gains {card_count(count)}, unseen, and is shuffled."
     :ran_out(deck) => "The {setup.deck_name(deck)} deck is empty, so nothing is drawn."
     :effects_skipped(card) => "{setup.card_label(card)} has already had its effect."
+    :chose(player, id) => {
+      name = setup.definitions.option(id).name
+      "{setup.players[player]} chooses {name} for {source_label(setup, id.source)}."
+    }
   }
 }
 
@@ -95,6 +99,7 @@ fn face_shown(setup: Setup, event: Event) -> Text {
   match event {
     :drew(_, card) | :peeked(card) | :lost(card) | :found(_, card) => card_face(setup, card)
     :opened(_, envelope) => envelope_face(setup, envelope)
+    :chose(_, option) => outcome_text(setup, option, "  | ")
     :discarded(_) | :destroyed(_) | :received(_, _) | :put_back(_, _) | :effects_skipped(_) => ""
     :shuffled(_) | :reshuffled(_) | :added(_, _) | :ran_out(_) => ""
   }
@@ -111,13 +116,23 @@ fn envelope_face(setup: Setup, envelope: EnvelopeId) -> Text {
 // The effects and options are printed with the text. Otherwise, drawing a card that was peeked at
 // would show what it does for the first time, in a move that can be undone.
 fn face_text(setup: Setup, face: Face, occasion: Str) -> Text {
-  var text = face.lines.map(line => "  | {line}\n").join("")
-  if not face.effects.is_empty() {
-    effects = face.effects.map(effect => effect_text(setup, effect)).join(", ")
-    text.add("  | {occasion}: {effects}.\n")
+  passage(setup, face.lines, face.effects, occasion, "  | ")
+    + face.options.map(option => option_line(setup, option)).join("")
+}
+
+fn outcome_text(setup: Setup, option: OptionId, margin: Str) -> Text {
+  outcome = setup.definitions.option(option).outcome
+  passage(setup, outcome.lines, outcome.effects, "When chosen", margin)
+}
+
+fn passage(setup: Setup, lines: [Text], effects: [Effect], occasion: Str, margin: Str) -> Text {
+  var text = lines.map(line => "{margin}{line}\n").join("")
+  if not effects.is_empty() {
+    listed = effects.map(effect => effect_text(setup, effect)).join(", ")
+    text.add("{margin}{occasion}: {listed}.\n")
   }
 
-  text + face.options.map(option => option_line(setup, option)).join("")
+  text
 }
 
 fn option_line(setup: Setup, option: Option) -> Text {
@@ -235,6 +250,8 @@ pub fn refusal(setup: Setup, reason: Refusal) -> Text {
     :locked(envelope) =>
       "The {setup.envelope_name(envelope)} envelope is locked. The game will open it.\n"
     :must_choose(choice) => choice_line(setup, choice)
+    :no_choice => "There's no choice to make.\n"
+    :needs(card) => "That option needs {setup.definitions.cards[card].name} in a hand.\n"
   }
 }
 

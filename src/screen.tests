@@ -222,6 +222,8 @@ test "a refusal gives its reason, and nothing more" {
     (:already_there(a), "Anchor [a] is there already."),
     (:already_open(letter), "The letter envelope is open already."),
     (:locked(letter), "The letter envelope is locked. The game will open it."),
+    (:no_choice, "There's no choice to make."),
+    (:needs(b), "That option needs b in a hand."),
   )
   expect refusal(new_campaign().setup, reason) == "{line}\n"
 }

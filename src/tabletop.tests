@@ -80,6 +80,7 @@ fn Tabletop.play(edit self, move: Move, take draws: List<CardId>) {
     :put_back(card, end) => @lay(card, :deck(@home(card)), :put_back(card, end), end)
     :shuffle(deck) => @mix([], deck, :shuffled(deck))
     :reshuffle(deck) => @mix(@cards(:discards(deck)), deck, :reshuffled(deck))
+    :choose(_) => panic("the random games have no options")
   }
 }
 
