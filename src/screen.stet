@@ -4,7 +4,7 @@ part proofs/screen
 
 import ./board { Choice, Pile }
 import ./campaign { Campaign, Turn, UndoRefusal }
-import ./definitions { CardId, DeckId, Effect, EnvelopeId, Face, Option, OptionId, Source }
+import ./definitions { CardId, DeckId, Effect, EnvelopeId, OptionId, Source }
 import ./moves { Event, Refusal }
 import ./requests { Misreading, Verb, View }
 import ./secrecy { look_alike }
@@ -97,27 +97,40 @@ fn sentence(setup: Setup, event: Event) -> Text {
 
 fn face_shown(setup: Setup, event: Event) -> Text {
   match event {
-    :drew(_, card) | :peeked(card) | :lost(card) | :found(_, card) => card_face(setup, card)
-    :opened(_, envelope) => envelope_face(setup, envelope)
+    :drew(_, card) | :peeked(card) | :lost(card) | :found(_, card) => face_text(setup, :card(card))
+    :opened(_, envelope) => face_text(setup, :letter(envelope))
     :chose(_, option) => outcome_text(setup, option, "  | ")
     :discarded(_) | :destroyed(_) | :received(_, _) | :put_back(_, _) | :effects_skipped(_) => ""
     :shuffled(_) | :reshuffled(_) | :added(_, _) | :ran_out(_) => ""
   }
 }
 
-fn card_face(setup: Setup, card: CardId) -> Text {
-  face_text(setup, setup.definitions.cards[card].face, "When drawn")
-}
-
-fn envelope_face(setup: Setup, envelope: EnvelopeId) -> Text {
-  face_text(setup, setup.definitions.envelopes[envelope].face, "When opened")
-}
-
 // The effects and options are printed with the text. Otherwise, drawing a card that was peeked at
 // would show what it does for the first time, in a move that can be undone.
-fn face_text(setup: Setup, face: Face, occasion: Str) -> Text {
+fn face_text(setup: Setup, source: Source) -> Text {
+  count = setup.definitions.face(source).options.size
+  options = List.filled_by(count, number => option_line(setup, OptionId { source, number }))
+  face_opening(setup, source) + options.join("")
+}
+
+// The same, with each outcome that has been chosen under its option.
+fn reread(campaign: Campaign, source: Source) -> Text {
+  count = campaign.setup.definitions.face(source).options.size
+  options = List.filled_by(count, number => option_entry(campaign, OptionId { source, number }))
+  face_opening(campaign.setup, source) + options.join("")
+}
+
+// All that comes before the options.
+fn face_opening(setup: Setup, source: Source) -> Text {
+  face = setup.definitions.face(source)
+  occasion = if source is :card(_) { "When drawn" } else { "When opened" }
   passage(setup, face.lines, face.effects, occasion, "  | ")
-    + face.options.map(option => option_line(setup, option)).join("")
+}
+
+fn option_entry(campaign: Campaign, option: OptionId) -> Text {
+  line = option_line(campaign.setup, option)
+  if not campaign.board.chosen.has(option) { return line }
+  line + outcome_text(campaign.setup, option, "  |   ")
 }
 
 fn outcome_text(setup: Setup, option: OptionId, margin: Str) -> Text {
@@ -135,7 +148,8 @@ fn passage(setup: Setup, lines: [Text], effects: [Effect], occasion: Str, margin
   text
 }
 
-fn option_line(setup: Setup, option: Option) -> Text {
+fn option_line(setup: Setup, id: OptionId) -> Text {
+  option = setup.definitions.option(id)
   card = option.needs else return "  | Option {option.name}: {option.label}\n"
   "  | Option {option.name} (needs {setup.definitions.cards[card].name}): {option.label}\n"
 }
@@ -155,9 +169,9 @@ pub fn view(campaign: Campaign, which: View) -> Text {
   setup = campaign.setup
   match which {
     :overview => overview(campaign) + reminder(campaign)
-    :card(card) => "{whereabouts(campaign, card)}\n{card_face(setup, card)}"
+    :card(card) => "{whereabouts(campaign, card)}\n{reread(campaign, :card(card))}"
     :envelope(envelope) if campaign.board.opened.has(envelope) =>
-      "The {setup.envelope_name(envelope)} envelope says:\n{envelope_face(setup, envelope)}"
+      "The {setup.envelope_name(envelope)} envelope says:\n{reread(campaign, :letter(envelope))}"
     :envelope(envelope) => "{envelope_outside(campaign, envelope)}\n"
     :seen => seen(campaign)
     :history => history(campaign)
