@@ -3,7 +3,8 @@
 import random { Rng }
 import ./board { Board }
 import ./definitions {
-  Card, CardId, Deck, DeckId, Definitions, Effect, Envelope, EnvelopeId, Face, Sealed,
+  Card, CardId, Deck, DeckId, Definitions, Effect, Envelope, EnvelopeId, Face, Option, Outcome,
+  Sealed,
 }
 import ./moves { Move }
 import ./setup { PlayerId, Setup }
@@ -11,6 +12,7 @@ import ./setup { PlayerId, Setup }
 const deck_count = 3
 const envelope_count = 3
 const card_count = 24
+const max_options = 3
 
 // No title or text is a part of another, so a test can look for one on the screen.
 pub fn random_setup(edit rng: Rng) -> Setup {
@@ -40,9 +42,32 @@ pub fn random_setup(edit rng: Rng) -> Setup {
 }
 
 pub fn random_face(edit rng: Rng, text: Str) -> Face {
-  var face = Face { lines: [text] }
-  while rng.chance(0.45) { face.effects.push(random_effect(edit rng)) }
+  var face = Face { lines: [text], effects: random_effects(edit rng) }
+  if rng.chance(0.3) {
+    count = rng.between(1, max_options)
+    free = rng.below(count)
+    var options = List<Option>()
+    for i in 0..count {
+      outcome = random_outcome(edit rng, "Outcome {i} of {text.lower_ascii()}")
+      var option = Option { name: "O{i}", label: "Offer {i}.", outcome }
+      if i != free and rng.chance(0.5) { option.needs = CardId(rng.below(card_count)) }
+      options.push(option)
+    }
+
+    face.options = options
+  }
+
   face
+}
+
+pub fn random_outcome(edit rng: Rng, text: Str) -> Outcome {
+  Outcome { lines: [text], effects: random_effects(edit rng) }
+}
+
+fn random_effects(edit rng: Rng) -> List<Effect> {
+  var effects = List<Effect>()
+  while rng.chance(0.45) { effects.push(random_effect(edit rng)) }
+  effects
 }
 
 fn random_effect(edit rng: Rng) -> Effect {
@@ -58,6 +83,10 @@ fn random_effect(edit rng: Rng) -> Effect {
 
 // A move only names a card that has been seen, as a typed one does.
 pub fn random_move(edit rng: Rng, board: Board) -> Move {
+  if rng.chance(if board.waiting.is_empty() { 0.02 } else { 0.7 }) {
+    return :choose("o{rng.below(max_options)}")
+  }
+
   (player, deck) = (PlayerId(rng.below(2)), random_deck(edit rng))
   card = rng.choice(board.seen.keys()) else return :draw(player, deck, 1)
   count = if rng.chance(0.7) { 1 } else { rng.between(2, 5) }

@@ -505,6 +505,33 @@ test "whatever fails, what was shown is repeated, and the cards to come are the 
   })
 }
 
+test "whatever fails, an outcome that was shown can't be swapped for another" with scenarios {
+  at_the_ford(() => {
+    _ = play("draw ann road\nchoose swim\ndraw ann road\nok")
+    shown = simulate(() => run_command("play game", input: "choose knock")).stdout
+    power_loss()
+    retry = play("undo\nchoose wait\ncard gate")
+    has_knocked = retry.contains("{missed}Ann chooses knock")
+    expect has_knocked or not shown.contains("Ann chooses")
+    expect retry.contains("A note slides under the door.") == has_knocked
+    expect retry.contains("Ann chooses wait") == not has_knocked
+  })
+}
+
+test "a choice that can't be saved isn't shown, and still waits" with scenarios {
+  at_the_ford(() => {
+    _ = play("draw ann road")
+    process = start_command("play game")
+    expect becomes_true(1s, () => process.stdout().ends_with(ferry_waits))
+    restart = process.stdout()
+    set_disk_fault(each(:full, :error))
+    process.type_text("choose swim\n")
+    expect process.wait_for_exit(1s) == 1 and process.stdout() == restart
+    set_disk_fault(:ok)
+    expect play("") == restart
+  })
+}
+
 test "a move, an undo or an ok is saved whole or not at all" with scenarios {
   input = each("draw bo plot", "undo", "ok")
   with_game(() => {

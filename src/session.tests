@@ -1,8 +1,8 @@
 // These tests type lines into games, and look at nothing but the words that come back.
 import random { Rng }
 import system { FakeDisk }
-import ./definitions { Card, CardId, DeckId, EnvelopeId, Sealed }
-import ./games { line_for, random_deck, random_face, random_move, random_setup }
+import ./definitions { Card, CardId, DeckId, EnvelopeId, Face, Option, OptionId, Sealed, Source }
+import ./games { line_for, random_deck, random_face, random_move, random_outcome, random_setup }
 import ./helpers { setup_of }
 import ./setup { Setup }
 
@@ -36,17 +36,20 @@ fn look_around(campaign: Campaign) -> Text {
   (replies + views.map(view => :view(view))).map(reply => wording(campaign, reply)).join("")
 }
 
-// The same box as seen from outside, with some other cards and letters in it.
+// The same box as seen from outside, with some other cards, letters and outcomes in it.
 fn other_edition(edit rng: Rng, setup: Setup) -> Setup {
   var other = copy setup
   for i, edit card in other.definitions.cards {
     if rng.chance(0.15) {
       (card.name, card.title, card.face) = ("x{i}", "Other", random_face(edit rng, "Other"))
     }
+
+    change_outcomes(edit rng, edit card.face)
   }
 
   for id: EnvelopeId, edit envelope in other.definitions.envelopes {
     if rng.chance(0.3) { envelope.face = random_face(edit rng, "Other") }
+    change_outcomes(edit rng, edit envelope.face)
   }
 
   sealed = Sealed { envelope: EnvelopeId(0), destination: :deck }
@@ -54,7 +57,16 @@ fn other_edition(edit rng: Rng, setup: Setup) -> Setup {
   other
 }
 
-// Two tables differ in their shuffles, their cards and their letters. A revelation that would tell
+fn change_outcomes(edit rng: Rng, edit face: Face) {
+  var options: List<Option> = copy face.options
+  for edit option in options {
+    if rng.chance(0.3) { option.outcome = random_outcome(edit rng, "Other") }
+  }
+
+  face.options = options
+}
+
+// Two tables differ in their shuffles, cards, letters and outcomes. A revelation that would tell
 // them apart is skipped at both, so the differences stay hidden, and nothing else may show them.
 test "only a revelation can tell two tables with different secrets apart" (seed: u32) {
   var rng = random.new(seed)
@@ -129,7 +141,7 @@ fn has_revealed(before: Campaign, after: Campaign) -> Bool {
   false
 }
 
-test "a card or a letter is first shown whole, by a revelation that restarts repeat until ok" (
+test "a card, a letter or an outcome is first shown whole, by a revelation that restarts repeat until ok" (
   seed: u32,
 ) {
   var rng = random.new(seed)
@@ -137,14 +149,17 @@ test "a card or a letter is first shown whole, by a revelation that restarts rep
   var campaign = Campaign.new(random_setup(edit rng), rng.bytes(32))
   var all_revealed = "", unconfirmed = ""
   folder.save(campaign)
-  for _ in 0..60 {
+  for _ in 0..80 {
     line = random_line(edit rng, campaign)
     before = copy campaign
     shown = answer(folder, edit campaign, line)
     if line == "ok" { unconfirmed.clear() }
     if has_revealed(before, campaign) {
       all_revealed.add(shown)
-      unconfirmed.add(shown)
+
+      // The waiting line follows the reveal, and isn't repeated with it.
+      expect shown.ends_with(screen.reminder(campaign))
+      unconfirmed.add(shown.trim_suffix(screen.reminder(campaign)))
     }
 
     campaign = folder.load()
@@ -159,14 +174,32 @@ fn repeated_in(welcome: Str) -> Text {
   rest.cut_text("Your last move").0
 }
 
-// The text has the words of every card and letter that was revealed, and of no other.
+// The text has the words of every card, letter and outcome that was revealed, and of no other.
 fn expect_only_seen(campaign: Campaign, text: Str) {
   for id: CardId, card in campaign.setup.definitions.cards {
     expect text.contains(card.title) == campaign.board.seen.has(id)
     expect text.contains(card.face.lines[0]) == campaign.board.seen.has(id)
+    expect_only_chosen(campaign, :card(id), text)
   }
 
   for id: EnvelopeId, envelope in campaign.setup.definitions.envelopes {
     expect text.contains(envelope.face.lines[0]) == campaign.board.opened.has(id)
+    expect_only_chosen(campaign, :letter(id), text)
   }
+}
+
+fn expect_only_chosen(campaign: Campaign, source: Source, text: Str) {
+  for number, option in campaign.setup.definitions.face(source).options {
+    expect text.contains(option.outcome.lines[0])
+      == campaign.board.chosen.has(OptionId { source, number })
+  }
+}
+
+test "an option is answered by typing its name as the waiting line prints it" {
+  name =
+    each("Été", "E\u{301}te\u{301}", "İPEK", "ΟΔΟΣ", "Straße", "it´s", "so\u{ad}ft", "this", "ok")
+  var campaign = Campaign.new(setup_of("deck d\ncard a: A\noption {name}: Go."), [1])
+  folder = new_folder()
+  expect answer(folder, edit campaign, "draw ann d").ends_with("choose for A [a]: {name}.\n")
+  expect answer(folder, edit campaign, "choose {name}") == "Ann chooses {name} for A [a].\n"
 }

@@ -1,9 +1,9 @@
 // The game as it would be played with paper cards, written from README.md and NOTES.md. Each pile
 // is a plain list. It shares no logic with the program, which the test below compares with it.
 import random
-import ./board { Board, End, Pile }
+import ./board { Board, Choice, End, Pile }
 import ./campaign { Campaign }
-import ./definitions { CardId, DeckId, Definitions, Effect, EnvelopeId }
+import ./definitions { CardId, DeckId, Definitions, Effect, EnvelopeId, Face, OptionId, Source }
 import ./games { random_move, random_setup }
 import ./moves { Event, Move, Refusal }
 import ./setup { PlayerId }
@@ -13,6 +13,8 @@ type Tabletop {
   piles: Map<Pile, List<CardId>> = Map(),  // Each from the top down.
   known: Set<CardId> = Set(),              // The cards that the players could point to.
   opened: Set<EnvelopeId> = Set(),
+  queue: List<Choice> = [],
+  chosen: Set<OptionId> = Set(),
   unsettled: Set<DeckId> = Set(),  // These were just shuffled, and may be in any order.
   // The rest is about the latest move.
   draws: List<CardId> = [],        // What the program drew, which settles the top of such a deck.
@@ -47,8 +49,29 @@ fn Tabletop.pile_of(self, card: CardId) -> Pile {
 
 fn Tabletop.home(self, card: CardId) -> DeckId { @definitions.cards[card].deck }
 
+fn Tabletop.face(self, source: Source) -> Face {
+  match source {
+    :card(card) => @definitions.cards[card].face
+    :letter(envelope) => @definitions.envelopes[envelope].face
+  }
+}
+
+// The option of the oldest choice that has this name, which is in lower case.
+fn Tabletop.offered(self, name: Str) -> OptionId? {
+  source = @queue[0].source
+  number = try @face(source).options.find_where(option => option.name.lower_ascii() == name)
+  OptionId { source, number }
+}
+
 fn Tabletop.refusal(self, move: Move) -> Refusal? {
   match move {
+    :choose(_) if @queue.is_empty() => :no_choice
+    :choose(name) => {
+      option = @offered(name) else return :must_choose(@queue[0])
+      needed = try @face(option.source).options[option.number].needs
+      if @pile_of(needed) is :hand(_) { none } else { :needs(needed) }
+    }
+    :draw(_, _, _) | :peek(_, _) | :open(_, _) if not @queue.is_empty() => :must_choose(@queue[0])
     :draw(_, deck, count) | :peek(deck, count) if count > @cards(:deck(deck)).size =>
       :too_few_cards(deck, @cards(:deck(deck)).size)
     :open(_, envelope) if @opened.has(envelope) => :already_open(envelope)
@@ -80,7 +103,18 @@ fn Tabletop.play(edit self, move: Move, take draws: List<CardId>) {
     :put_back(card, end) => @lay(card, :deck(@home(card)), :put_back(card, end), end)
     :shuffle(deck) => @mix([], deck, :shuffled(deck))
     :reshuffle(deck) => @mix(@cards(:discards(deck)), deck, :reshuffled(deck))
-    :choose(_) => panic("the random games have no options")
+    :choose(name) => @choose(@offered(name) else panic("it would have been refused"))
+  }
+}
+
+fn Tabletop.choose(edit self, option: OptionId) {
+  player = @queue.remove(0).player
+  @is_news = not @chosen.has(option)
+  @chosen.add(option)
+  @events.push(:chose(player, option))
+  var drawn = List<CardId>()
+  for effect in @face(option.source).options[option.number].outcome.effects {
+    @follow(player, effect, edit drawn)
   }
 }
 
@@ -98,10 +132,12 @@ fn Tabletop.follow(edit self, player: PlayerId, effect: Effect, edit drawn: List
       expect @unsettled.has(deck) or card == @cards(:deck(deck))[0]
       @lay(card, :hand(player), :drew(player, card))
       effects = copy @definitions.cards[card].face.effects
+      asks = @face(:card(card)).options.size > 0
       if not drawn.has(card) {
         drawn.push(card)
+        if asks { @queue.push(Choice { player, source: :card(card) }) }
         for next in effects { @follow(player, next, edit drawn) }
-      } else if not effects.is_empty() {
+      } else if asks or not effects.is_empty() {
         @events.push(:effects_skipped(card))
       }
     }
@@ -126,6 +162,8 @@ fn Tabletop.open(edit self, player: PlayerId, envelope: EnvelopeId) {
   @opened.add(envelope)
   @is_news = true
   @events.push(:opened(player, envelope))
+  letter = Source.letter(envelope)
+  if @face(letter).options.size > 0 { @queue.push(Choice { player, source: letter }) }
   for card in @cards(:envelope(envelope)) {
     if @definitions.cards[card].sealed?.destination == :hand {
       @lay(card, :hand(player), :found(player, card))
@@ -173,7 +211,7 @@ fn Tabletop.compare(edit self, board: Board) {
 
   for pile, cards in @piles { expect board.cards_in(pile) == cards }
   for i, spot in board.spots { expect spot.is_face_up == @known.has(CardId(i)) }
-  expect board.opened == @opened
+  expect board.opened == @opened and board.waiting == @queue and board.chosen == @chosen
 }
 
 fn cards_drawn(events: [Event]) -> List<CardId> {
@@ -184,7 +222,7 @@ test "moves and undo do what they would with paper cards" (seed: u32) {
   var rng = random.new(seed)
   var campaign = Campaign.new(random_setup(edit rng), rng.bytes(32))
   var tabletop = Tabletop(campaign.setup.definitions), undoable = List<Tabletop>()
-  for _ in 0..80 {
+  for _ in 0..120 {
     tabletop.compare(campaign.board)
     if rng.chance(0.15) {
       if undoable.pop() is some(earlier) {
