@@ -22,11 +22,19 @@ card low-tide: The Lowest Tide
 
 card last-night: The Last Night
   > The whole drowned town stands on the shingle, waiting for a light to steer
-  > home by. If anyone holds the oil or the flare, you may open the dawn envelope.
-  > If not, the rock has new keepers, and you are them.
-  then reshuffle nights
-  then draw nights
-  then discard this
+  > home by.
+  then destroy this
+  option oil needs oil: Fill the great lamp, and light it.
+    > The wick takes at the third match.
+    then destroy oil
+    then open dawn
+  option flare needs flare: Set the flare behind the lens.
+    > The glass drinks the green fire, and gives it back a hundredfold.
+    then destroy flare
+    then open dawn
+  option dark: Leave the lamp dark, as the keeper did.
+    > They wait until the stars go out, and then they climb the stairs. The rock
+    > has new keepers, and you are them. You have lost.
 
 deck nights
 
@@ -35,8 +43,17 @@ card gull: A Gull on the Rail
   then discard this
 
 card fog: Fog
-  > Discard a piece of gear, unless someone holds the horn.
+  > Somewhere in it, oars are creaking.
   then discard this
+  option horn needs horn: Sound the horn.
+    > The oars turn away, and leave something on the slipway.
+    then draw gear
+  option flare needs flare: Burn the flare.
+    > The boat is empty. You watch it until the flare is spent.
+    then destroy flare
+  option wait: Keep still until it lifts.
+    > By morning, someone has been through the stores.
+    then discard oil
 
 card squall: Squall
   > One trouble blows in on the heels of another.
@@ -54,9 +71,14 @@ card wave: The Great Wave
   then destroy this
 
 card knocking: Knocking
-  > Three knocks, from under the floor. Discard the rope to tie the hatch down,
-  > or else draw another night.
+  > Three knocks, from under the floor.
   then discard this
+  option tie needs rope: Tie the hatch down.
+    > The knot holds, but you won't be untying it.
+    then destroy rope
+  option answer: Knock back.
+    > It was only waiting to be asked in.
+    then draw nights
 
 deck gear
 
@@ -74,6 +96,13 @@ card dinghy: Dinghy
 
 envelope desk: Open when you have found the brass key.
   > "I put out the lamp myself. They follow it, you see. Forgive me. E. Marsh"
+  > Under the letter is a second drawer, nailed shut.
+  option force: Force it open.
+    > It's full of seawater, and something that he meant to keep from you.
+    then draw gear
+  option leave: Leave it shut.
+    > All night it drips, and the weather turns.
+    then reshuffle nights
 
 card logbook for gear: The Keeper's Log
   > Once each evening, peek at the next night.
@@ -95,6 +124,6 @@ card bell into nights: The Sunken Bell
   then discard this
   then reshuffle nights
 
-envelope dawn: Open when you light the lamp on the last night.
+locked envelope dawn: Do not open until the lamp is lit.
   > The beam swings out, and one by one they follow it, past the rock and over
   > the edge of the morning. You have won. Somebody should put the kettle on.

@@ -137,6 +137,18 @@ test "a campaign carries on from one sitting to the next, and so does undo" with
   })
 }
 
+test "the sample is won or lost by a choice on its last story card" with scenarios {
+  (option, wins) = each(("oil", true), ("flare", true), ("dark", false))
+  on_machine(() => {
+    expect run_command("new lighthouse.txt game Ann Bo").exit_code == 0
+    story = play("open ann dawn\ndraw bo gear 4\ndraw ann story 4")
+    expect story.contains("The dawn envelope is locked.") and not story.contains("You have won.")
+    expect story.ends_with("Ann must choose for The Last Night [last-night]: oil, flare, dark.\n")
+    ending = play("choose {option}")
+    expect ending.contains("You have won.") == wins and ending.contains("You have lost.") != wins
+  })
+}
+
 const ford = """
   campaign The Ford
   deck road in order

@@ -32,3 +32,21 @@ undos = ["undo"] * (len(quiet_moves) + 1)
 out = run("play", "game", lines=["ok", *quiet_moves, *undos, "table", "seen", "history"])
 assert out.count("Taken back") == len(quiet_moves) and out.count("can't be taken back") == 1
 assert f"You have seen {CARDS + ENVELOPES:,} cards" in out
+
+# Every card leaves a choice, and the first has as many options as there are cards.
+with open("choices.txt", "w") as file:
+    file.write("campaign Choices\ndeck chain in order\n")
+    for i in range(CARDS):
+        file.write(f"card c{i}: Card {i}\nthen draw chain\n")
+        for j in range(CARDS if i == 0 else 2):
+            file.write(f"option o{j}: Offer\n> Outcome {i}-{j}.\nthen discard this\n")
+
+run("new", "choices.txt", "choices", "Ann")
+out = run("play", "choices", lines=["draw ann chain", f"choose o{CARDS - 1}", *["choose o1"] * 20, "card c0"])
+assert out.count("Ann chooses") == 21 and out.count("Outcome") == 22
+
+# A move that can be undone doesn't keep its own copy of the queue.
+size = os.path.getsize("choices/campaign.save")
+out = run("play", "choices", lines=["ok", *(f"discard c{i}" for i in range(21, 51)), "table"])
+assert out.endswith("Ann must choose for Card 21 [c21]: o0, o1.\n")
+assert os.path.getsize("choices/campaign.save") < size
