@@ -40,7 +40,10 @@ pub type Board {
   secret: Secret,
 }
   claim every i, spot in @spots { spot.agrees_with(@seen, i) }
+  claim every choice in @waiting { is_shown(choice.source, @seen, @opened) }
+  claim every option in @chosen { is_shown(option.source, @seen, @opened) }
   claim every method except [rewind] { can_follow(old self, self) }
+  claim every method except [rewind, answer] { keeps_choices(old self, self, 0) }
 
 pub Board is Bytes
 
@@ -50,6 +53,13 @@ pub spec fn Spot.agrees_with(self, seen: Set<CardId>, card: Int) -> Bool {
     u32.of(card) is some(id) and seen.has(CardId(id))
   } else {
     @pile is :deck(_) | :envelope(_)
+  }
+}
+
+pub spec fn is_shown(source: Source, seen: Set<CardId>, opened: Set<EnvelopeId>) -> Bool {
+  match source {
+    :card(card) => seen.has(card)
+    :letter(envelope) => opened.has(envelope)
   }
 }
 
@@ -91,6 +101,10 @@ pub spec fn Board.is_sorted_out(self, definitions: Definitions) -> Bool {
     and every i, spot in @spots { spot.suits(definitions.cards[i]) }
 }
 
+pub spec fn all_have_options(choices: [Choice], definitions: Definitions) -> Bool {
+  every choice in choices { definitions.has_options(choice.source) }
+}
+
 pub spec fn Spot.suits(self, card: Card) -> Bool {
   if @pile is :deck(deck) | :discards(deck) { deck == card.deck }
 }
@@ -99,6 +113,7 @@ pub fn Board.new(definitions: Definitions, take secret: Secret) -> Board {
   claim result.spots.size == definitions.cards.size
   claim result.is_sorted_out(definitions)
   claim result.is_shuffled_from(secret)
+  claim result.waiting.is_empty() and result.chosen.is_empty()
 
   spots = List.filled_by(definitions.cards.size, i => {
     card = definitions.cards[i]
@@ -164,10 +179,16 @@ pub fn Board.break_seal(edit self, envelope: EnvelopeId) {
   @revelations += 1
 }
 
-pub fn Board.ask(edit self, choice: Choice) { @waiting.push(choice) }
+pub fn Board.ask(edit self, choice: Choice) {
+  proved require is_shown(choice.source, @seen, @opened)
+
+  @waiting.push(choice)
+}
 
 // Ends the oldest choice.
 pub fn Board.answer(edit self, option: OptionId) {
+  proved require @waiting.first()?.source == option.source
+
   _ = @waiting.remove(0)
   if @chosen.add(option) { @revelations += 1 }
 }
@@ -227,8 +248,8 @@ pub type Rewind {
   changed: Map<Int, Spot>,
   next_height: Int,
   shuffles: Int,
-  answered: List<Choice> = [],  // These go back to the front of the queue.
-  still_waiting: Size = 0,      // The move left all but this many of the waiting choices.
+  pub readonly answered: List<Choice> = [],  // These go back to the front of the queue.
+  pub readonly still_waiting: Size = 0,  // The move left all but this many of the waiting choices.
 }
 
 pub Rewind is Bytes
@@ -249,6 +270,10 @@ pub spec fn Rewind.is_sorted_out(self, definitions: Definitions) -> Bool {
 
 pub spec fn Rewind.agrees_with(self, seen: Set<CardId>) -> Bool {
   every i, spot in @changed { spot.agrees_with(seen, i) }
+}
+
+pub spec fn Rewind.has_shown_choices(self, board: Board) -> Bool {
+  every choice in @answered { is_shown(choice.source, board.seen, board.opened) }
 }
 
 pub fn Board.rewind_for(self, earlier: Board, answered: Size) -> Rewind {
@@ -276,7 +301,7 @@ pub fn Board.rewind_for(self, earlier: Board, answered: Size) -> Rewind {
 }
 
 pub fn Board.rewind(edit self, rewind: Rewind) {
-  proved require rewind.agrees_with(@seen)
+  proved require rewind.agrees_with(@seen) and rewind.has_shown_choices(self)
   claim rewind.leads(old self, self)
   claim @secret == old @secret
 

@@ -1,6 +1,6 @@
 // A whole campaign: its board, its history, and how much of that can be taken back.
 import bytes { Bytes }
-import ./board { Board, Rewind, Secret, keeps_destroyed }
+import ./board { Board, Choice, Rewind, Secret, all_have_options, keeps_choices, keeps_destroyed }
 import ./moves { Event, Move }
 import ./setup { Setup }
 
@@ -31,21 +31,29 @@ pub type Campaign {
   claim every turn in @history { turn.is_public(@board) }
   claim every turn in @unconfirmed { turn.is_public(@board) }
   claim every rewind in @rewinds { rewind.agrees_with(@board.seen) }
+  claim every rewind in @rewinds { rewind.has_shown_choices(@board) }
+
+  // No choice waits without options, and no undo will change that.
+  claim all_have_options(@board.waiting, @setup.definitions)
+  claim every rewind in @rewinds { all_have_options(rewind.answered, @setup.definitions) }
 
   claim every method { keeps_revelations(old self, self) }
   claim every method except [undo] { keeps_destroyed(old @board, @board) }
+  claim every method except [play, undo] { @board.waiting == old @board.waiting }
+  claim every method except [play] { @board.chosen == old @board.chosen }
   claim every method except [confirm] { (old @unconfirmed).is_prefix_of(@unconfirmed) }
 
 pub Campaign is Bytes { is_saved = true }
 
-// No revelation is struck from the history, no card is forgotten, no envelope is sealed again, and
-// no card is added, dropped or reprinted.
+// No revelation is struck from the history, no card or outcome is forgotten, no envelope is sealed
+// again, and no card is added, dropped or reprinted.
 pub spec fn keeps_revelations(before: Campaign, after: Campaign) -> Bool {
   (every i, turn in before.history {
     if turn.is_revelation { i < after.history.size and after.history[i] == turn }
   })
     and (every card in before.board.seen { after.board.seen.has(card) })
     and (every envelope in before.board.opened { after.board.opened.has(envelope) })
+    and (every option in before.board.chosen { after.board.chosen.has(option) })
     and after.setup == before.setup
     and after.board.spots.size == before.board.spots.size
 }
@@ -70,6 +78,21 @@ pub fn Campaign.play(edit self, move: Move) fails moves.Refusal uses nothing {
 
   claim if succeeds and move.is_tidying() {
     @history.last() is some(turn) and not turn.is_revelation
+  }
+
+  // Only choose ends a choice, which is the oldest, or uncovers an outcome, which is the one named.
+  claim if succeeds {
+    keeps_choices(old @board, @board, if move is :choose(_) { 1 } else { 0 })
+  }
+
+  claim if succeeds {
+    @history.last() is some(turn)
+      and moves.uncovers(@setup.definitions, old @board, @board, move, turn.events)
+  }
+
+  // A new outcome can't be taken back.
+  claim every option in @board.chosen {
+    (old @board).chosen.has(option) or (@history.last() is some(turn) and turn.is_revelation)
   }
 
   before = copy @board
@@ -121,4 +144,12 @@ pub fn is_undone_exactly(before: Campaign, move: Move, says_ok: Bool) -> ProofOn
 
   _ = campaign.undo() catch _ { return proof_only(true) }
   proof_only(identical(campaign, expected))
+}
+
+// Wherever the cards are, there's a name that choose accepts for the oldest choice.
+pub proof fn can_be_answered(campaign: Campaign, choice: Choice) {
+  require campaign.board.waiting.first() == choice
+  claim any option in campaign.setup.definitions.face(choice.source).options {
+    moves.refusal(campaign.setup.definitions, campaign.board, :choose(option.name)) is none
+  }
 }

@@ -54,6 +54,14 @@ pub fn Definitions.face(self, source: Source) -> read Face {
   }
 }
 
+pub spec fn Definitions.has_options(self, source: Source) -> Bool {
+  match source {
+    :card(card) => @cards.get(Int(card)) is some(printed) and not printed.face.options.is_empty()
+    :letter(envelope) =>
+      @envelopes.get(Int(envelope)) is some(printed) and not printed.face.options.is_empty()
+  }
+}
+
 fn has_free_option(options: [Option]) -> Bool { options.any(option => option.needs is none) }
 
 fn names_differ(options: [Option]) -> Bool {

@@ -1,5 +1,6 @@
 // The moves that players can make, and what each does to the board.
-import ./board { Board, Choice, End, Pile, can_follow }
+import unicode
+import ./board { Board, Choice, End, Pile, all_have_options, can_follow, is_shown, keeps_choices }
 import ./definitions { Card, CardId, DeckId, Definitions, Effect, EnvelopeId, OptionId }
 import ./setup { PlayerId }
 
@@ -87,6 +88,33 @@ pub spec fn is_fair(before: Board, after: Board, events: [Event]) -> Bool {
     }
 }
 
+// No choice was answered, and any new ones have options and wait at the back.
+spec fn only_asks(definitions: Definitions, before: Board, after: Board) -> Bool {
+  keeps_choices(before, after, 0)
+    and (if all_have_options(before.waiting, definitions) {
+      all_have_options(after.waiting, definitions)
+    })
+    and identical(after.chosen, before.chosen)
+}
+
+// Choosing uncovers the outcome of the oldest choice's option by that name, and reports it first.
+// No other outcome is uncovered, by any move.
+pub spec fn uncovers(
+  definitions: Definitions,
+  before: Board,
+  after: Board,
+  move: Move,
+  events: [Event],
+) -> Bool {
+  :choose(name) = move else return identical(after.chosen, before.chosen)
+  events.first() is some(:chose(player, id))
+    and before.waiting.first() == Choice { player, source: id.source }
+    and unicode.name_key(definitions.option(id).name) == unicode.name_key(name)
+    and every option: OptionId {
+      after.chosen.has(option) == (before.chosen.has(option) or option == id)
+    }
+}
+
 pub type Refusal =
   | too_few_cards(DeckId, left: Size)
   | not_in_play(CardId)
@@ -98,9 +126,16 @@ pub type Refusal =
   | no_choice
   | needs(CardId)
 
-// The refusal names no card that's unseen.
-pub spec fn Refusal.is_public(self, board: Board) -> Bool {
-  if self is :not_in_play(card) | :destroyed(card) | :already_there(card) { board.seen.has(card) }
+// The refusal names no card that's unseen, unless the waiting choice's options have named it.
+pub spec fn Refusal.is_public(self, definitions: Definitions, board: Board) -> Bool {
+  match self {
+    :not_in_play(card) | :destroyed(card) | :already_there(card) => board.seen.has(card)
+    :must_choose(choice) => board.waiting.first() == choice
+    :needs(card) => board.waiting.first() is some(choice)
+      and definitions.has_options(choice.source)
+      and any option in definitions.face(choice.source).options { option.needs == card }
+    :too_few_cards(_, _) | :already_open(_) | :locked(_) | :no_choice => true
+  }
 }
 
 // A refusal leaves no trace, so it may only depend on what the players already know.
@@ -148,6 +183,12 @@ pub fn make(definitions: Definitions, edit board: Board, move: Move) -> List<Eve
   claim if fails { identical(board, old board) }
   claim if succeeds { is_fair(old board, board, result) }
   claim if move.is_tidying() { board.revelations == old board.revelations }
+  claim if succeeds { keeps_choices(old board, board, move.choices_answered()) }
+  claim if succeeds { uncovers(definitions, old board, board, move, result) }
+  claim if all_have_options(old board.waiting, definitions) {
+    all_have_options(board.waiting, definitions)
+  }
+
   claim board.is_sorted_out(definitions)
 
   if refusal(definitions, board, move) is some(reason) { fail reason }
@@ -180,7 +221,7 @@ fn draw(
   count: Count,
 ) -> List<Event> {
   proved require board.is_sorted_out(definitions)
-  claim is_fair(old board, board, result)
+  claim is_fair(old board, board, result) and only_asks(definitions, old board, board)
   claim board.is_sorted_out(definitions)
 
   var events = List<Event>()
@@ -193,6 +234,12 @@ fn draw(
 
 fn choose(definitions: Definitions, edit board: Board, name: Str) -> List<Event> {
   proved require board.is_sorted_out(definitions)
+  claim keeps_choices(old board, board, 1)
+  claim uncovers(definitions, old board, board, :choose(name), result)
+  claim if all_have_options(old board.waiting, definitions) {
+    all_have_options(board.waiting, definitions)
+  }
+
   claim is_fair(old board, board, result)
   claim board.is_sorted_out(definitions)
 
@@ -217,13 +264,13 @@ fn resolve(
   effects: [Effect],
 ) -> List<Event> {
   proved require board.is_sorted_out(definitions)
-  claim is_fair(old board, board, result)
+  claim is_fair(old board, board, result) and only_asks(definitions, old board, board)
   claim board.is_sorted_out(definitions)
 
   var pending = effects.reversed()
   var drawn = Set<CardId>(), events = List<Event>()
   while pending.pop() is some(effect) {
-    invariant is_fair(old board, board, events)
+    invariant is_fair(old board, board, events) and only_asks(definitions, old board, board)
     invariant board.is_sorted_out(definitions)
 
     match effect {
@@ -261,6 +308,8 @@ fn resolve(
 }
 
 fn ask(definitions: Definitions, edit board: Board, choice: Choice) {
+  proved require is_shown(choice.source, board.seen, board.opened)
+
   if not definitions.face(choice.source).options.is_empty() { board.ask(choice) }
 }
 

@@ -2,12 +2,12 @@
 // A proof can't line up two runs of a loop, so the screen builds its lists by map or filled_by.
 part proofs/screen
 
-import ./board { Choice, Pile }
+import ./board { Choice, Pile, is_shown }
 import ./campaign { Campaign, Turn, UndoRefusal }
 import ./definitions { CardId, DeckId, Effect, EnvelopeId, OptionId, Source }
 import ./moves { Event, Refusal }
 import ./requests { Misreading, Verb, View }
-import ./secrecy { look_alike }
+import ./secrecy { look_alike, shown_faces_match }
 import ./setup { PlayerId, Setup }
 
 // The last move is there for players who were cut off, and can't tell whether it was saved.

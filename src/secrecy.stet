@@ -1,17 +1,20 @@
 // What the players may know of a campaign. This is only for claims.
-import ./board { Board, Pile }
+import ./board { Board, Pile, is_shown }
 import ./campaign { Campaign }
-import ./definitions { CardId, Definitions, EnvelopeId, Face }
+import ./definitions { CardId, Definitions, Effect, Face, OptionId, Source }
 
 // The players couldn't tell the two campaigns apart. All that isn't listed here is a secret, and
 // may differ: the shuffles to come, the order of the face-down cards, the cards that haven't been
-// seen, what's in the sealed envelopes, which envelope a card came from, and which decks started in
-// order.
+// seen, what's in the sealed envelopes, the outcomes that haven't been chosen, which envelope a
+// card came from, and which decks started in order.
 pub spec fn look_alike(a: Campaign, b: Campaign) -> Bool {
   a.setup.players == b.setup.players
     and a.history == b.history
     and a.unconfirmed == b.unconfirmed
     and a.rewinds.size == b.rewinds.size
+    and (every i, x in a.rewinds {
+      x.answered == b.rewinds[i].answered and x.still_waiting == b.rewinds[i].still_waiting
+    })
     and boards_look_alike(a.board, b.board)
     and outsides_agree(a.setup.definitions, b.setup.definitions)
     and shown_faces_agree(a.setup.definitions, b.setup.definitions, a.board)
@@ -20,6 +23,8 @@ pub spec fn look_alike(a: Campaign, b: Campaign) -> Bool {
 spec fn boards_look_alike(a: Board, b: Board) -> Bool {
   identical(a.seen, b.seen)
     and identical(a.opened, b.opened)
+    and identical(a.chosen, b.chosen)
+    and a.waiting == b.waiting
     and (every card in a.seen {
       a.has(card) and b.has(card) and a.spot(card).pile == b.spot(card).pile
     })
@@ -46,27 +51,50 @@ spec fn shown_faces_agree(a: Definitions, b: Definitions, board: Board) -> Bool 
       and x.name == y.name
       and x.title == y.title
       and x.deck == y.deck
-      and x.face == y.face
-      and names_agree(a, b, x.face)
+      and faces_agree(a, b, x.face, y.face)
   })
-    and every envelope in board.opened {
+    and (every envelope in board.opened {
       a.envelopes.get(Int(envelope)) is some(x)
-        and b.envelopes.get(Int(envelope)) == x
-        and names_agree(a, b, x.face)
+        and b.envelopes.get(Int(envelope)) is some(y)
+        and faces_agree(a, b, x.face, y.face)
+    })
+    and every id in board.chosen {
+      if a.option(id) returns x and b.option(id) returns y {
+        x.outcome == y.outcome and names_agree(a, b, x.outcome.effects)
+      }
     }
 }
 
-// A face's effects and options are printed with it, so the names of the cards that they mention are
-// no secret.
-spec fn names_agree(a: Definitions, b: Definitions, face: Face) -> Bool {
-  (every effect in face.effects {
-    if effect is :discard(card) | :destroy(card) { name_agrees(a, b, card) }
-  })
-    and every option in face.options {
-      if option.needs is some(card) { name_agrees(a, b, card) }
+// All of a face is printed but its outcomes, so the names of the cards that it mentions are no
+// secret.
+spec fn faces_agree(a: Definitions, b: Definitions, x: Face, y: Face) -> Bool {
+  x.lines == y.lines
+    and x.effects == y.effects
+    and names_agree(a, b, x.effects)
+    and x.options.size == y.options.size
+    and every i, option in x.options {
+      other = y.options[i]
+      option.name == other.name
+        and option.label == other.label
+        and option.needs == other.needs
+        and if option.needs is some(card) { name_agrees(a, b, card) }
     }
+}
+
+spec fn names_agree(a: Definitions, b: Definitions, effects: [Effect]) -> Bool {
+  every effect in effects {
+    if effect is :discard(card) | :destroy(card) { name_agrees(a, b, card) }
+  }
 }
 
 spec fn name_agrees(a: Definitions, b: Definitions, card: CardId) -> Bool {
   a.cards.get(Int(card)) is some(x) and b.cards.get(Int(card)) is some(y) and x.name == y.name
+}
+
+pub proof fn shown_faces_match(a: Campaign, b: Campaign, source: Source) {
+  require look_alike(a, b), is_shown(source, a.board.seen, a.board.opened)
+  claim if a.setup.definitions.face(source) returns x
+      and b.setup.definitions.face(source) returns y {
+    faces_agree(a.setup.definitions, b.setup.definitions, x, y)
+  }
 }

@@ -29,7 +29,7 @@ spec fn Reply.is_public(self, campaign: Campaign) -> Bool {
   match self {
     :took_back(turn) => turn.is_public(campaign.board)
     :view(:card(card)) => campaign.board.seen.has(card)
-    :refused(reason) => reason.is_public(campaign.board)
+    :refused(reason) => reason.is_public(campaign.setup.definitions, campaign.board)
     else => true
   }
 }

@@ -9,6 +9,11 @@ pub proof fn views_agree(a: Campaign, b: Campaign, which: View) {
   overviews_agree(a, b)
   histories_agree(a, b)
   seen_lists_agree(a, b)
+  reminders_agree(a, b)
+  if which is :card(card) { rereadings_agree(a, b, :card(card)) }
+  if which is :envelope(envelope) and a.board.opened.has(envelope) {
+    rereadings_agree(a, b, :letter(envelope))
+  }
 }
 
 pub proof fn welcomes_agree(a: Campaign, b: Campaign) {
@@ -16,6 +21,28 @@ pub proof fn welcomes_agree(a: Campaign, b: Campaign) {
   claim if welcome(a) returns x and welcome(b) returns y { x == y }
 
   turns_agree(a, b)
+  reminders_agree(a, b)
+  prove if repeats(a) returns x and repeats(b) returns y { x == y }
+  if a.history.last() is some(turn) and turn.events.first() is some(event) {
+    events_agree(a, b)
+    prove if sentence(a.setup, event) returns x and sentence(b.setup, event) returns y { x == y }
+  }
+}
+
+pub proof fn reminders_agree(a: Campaign, b: Campaign) {
+  require look_alike(a, b)
+  claim if reminder(a) returns x and reminder(b) returns y { x == y }
+
+  if a.board.waiting.first() is some(choice) { choice_lines_agree(a, b, choice) }
+}
+
+pub proof fn choice_lines_agree(a: Campaign, b: Campaign, choice: Choice) {
+  require look_alike(a, b), is_shown(choice.source, a.board.seen, a.board.opened)
+  claim if choice_line(a.setup, choice) returns x and choice_line(b.setup, choice) returns y {
+    x == y
+  }
+
+  shown_faces_match(a, b, choice.source)
 }
 
 pub proof fn turns_agree(a: Campaign, b: Campaign) {
@@ -57,6 +84,62 @@ proof fn events_agree(a: Campaign, b: Campaign) {
         and face_shown(b.setup, event) returns y {
       x == y
     }
+  }
+
+  prove every source: Source {
+    if is_shown(source, a.board.seen, a.board.opened)
+        and face_text(a.setup, source) returns x
+        and face_text(b.setup, source) returns y {
+      x == y
+    }
+  } by {
+    if is_shown(source, a.board.seen, a.board.opened) { face_texts_agree(a, b, source) }
+  }
+
+  prove every option: OptionId {
+    if a.board.chosen.has(option)
+        and outcome_text(a.setup, option, "  | ") returns x
+        and outcome_text(b.setup, option, "  | ") returns y {
+      x == y
+    }
+  } by {
+    if a.board.chosen.has(option) { outcomes_agree(a, b, option, "  | ") }
+  }
+}
+
+proof fn face_texts_agree(a: Campaign, b: Campaign, source: Source) {
+  require look_alike(a, b), is_shown(source, a.board.seen, a.board.opened)
+  claim if face_opening(a.setup, source) returns x and face_opening(b.setup, source) returns y {
+    x == y
+  }
+
+  claim if face_text(a.setup, source) returns x and face_text(b.setup, source) returns y { x == y }
+
+  shown_faces_match(a, b, source)
+}
+
+proof fn outcomes_agree(a: Campaign, b: Campaign, option: OptionId, margin: Str) {
+  require look_alike(a, b), a.board.chosen.has(option)
+  claim if outcome_text(a.setup, option, margin) returns x
+      and outcome_text(b.setup, option, margin) returns y {
+    x == y
+  }
+}
+
+proof fn rereadings_agree(a: Campaign, b: Campaign, source: Source) {
+  require look_alike(a, b), is_shown(source, a.board.seen, a.board.opened)
+  claim if reread(a, source) returns x and reread(b, source) returns y { x == y }
+
+  shown_faces_match(a, b, source)
+  face_texts_agree(a, b, source)
+  prove every option: OptionId {
+    if option.source == source
+        and option_entry(a, option) returns x
+        and option_entry(b, option) returns y {
+      x == y
+    }
+  } by {
+    if a.board.chosen.has(option) { outcomes_agree(a, b, option, "  |   ") }
   }
 }
 

@@ -14,6 +14,14 @@ pub fn answers_agree(a: Campaign, b: Campaign, line: Str) -> Bool fails nothing 
   prove x == y
   if x is some(reply) and reply is not :last_turn {
     prove reply.is_public(a)
+    prove left.board.waiting == right.board.waiting
+    if left.board.waiting.first() is some(choice) {
+      proof screen.choice_lines_agree(a, b, choice)
+    }
+
+    prove if screen.reminder(left) returns p and screen.reminder(right) returns q { p == q }
+    proof screen.turns_agree(a, b)
+
     return x == y and wording(left, reply) == wording(right, reply)
   }
 
@@ -29,6 +37,12 @@ pub proof fn replies_agree(a: Campaign, b: Campaign) {
 
   screen.welcomes_agree(a, b)
   screen.turns_agree(a, b)
+  screen.reminders_agree(a, b)
+  if a.board.waiting.first() is some(choice) {
+    screen.choice_lines_agree(a, b, choice)
+    secrecy.shown_faces_match(a, b, choice.source)
+  }
+
   prove every view: View {
     if Reply.view(view).is_public(a)
         and screen.view(a, view) returns x
@@ -64,6 +78,16 @@ proof fn refusals_agree(a: Campaign, b: Campaign) {
         and moves.refusal(a.setup.definitions, a.board, move) returns x
         and moves.refusal(b.setup.definitions, b.board, move) returns y {
       x == y
+    }
+  }
+
+  if a.board.waiting.first() is some(choice) {
+    secrecy.shown_faces_match(a, b, choice.source)
+    prove every name: Text {
+      if a.setup.definitions.face(choice.source).find_option(name) returns x
+          and b.setup.definitions.face(choice.source).find_option(name) returns y {
+        x == y
+      }
     }
   }
 }
