@@ -21,12 +21,9 @@ pub proof fn welcomes_agree(a: Campaign, b: Campaign) {
   claim if welcome(a) returns x and welcome(b) returns y { x == y }
 
   turns_agree(a, b)
+  events_agree(a, b)
   reminders_agree(a, b)
   prove if repeats(a) returns x and repeats(b) returns y { x == y }
-  if a.history.last() is some(turn) and turn.events.first() is some(event) {
-    events_agree(a, b)
-    prove if sentence(a.setup, event) returns x and sentence(b.setup, event) returns y { x == y }
-  }
 }
 
 pub proof fn reminders_agree(a: Campaign, b: Campaign) {

@@ -38,10 +38,7 @@ pub proof fn replies_agree(a: Campaign, b: Campaign) {
   screen.welcomes_agree(a, b)
   screen.turns_agree(a, b)
   screen.reminders_agree(a, b)
-  if a.board.waiting.first() is some(choice) {
-    screen.choice_lines_agree(a, b, choice)
-    secrecy.shown_faces_match(a, b, choice.source)
-  }
+  if a.board.waiting.first() is some(choice) { secrecy.shown_faces_match(a, b, choice.source) }
 
   prove every view: View {
     if Reply.view(view).is_public(a)
@@ -62,12 +59,19 @@ proof fn readings_agree(a: Campaign, b: Campaign, line: Str) {
   require look_alike(a, b)
   claim if reading(a, line) returns x and reading(b, line) returns y { x == y }
 
-  // Without this step, the proof takes a long search.
+  // Without these steps, the proof takes a long search.
   (left, right) = (a.setup.definitions.decks, b.setup.definitions.decks)
   prove every word: Text {
     key = unicode.name_key(word)
     left.find_where(deck => unicode.name_key(deck.name) == key)
       == right.find_where(deck => unicode.name_key(deck.name) == key)
+  }
+
+  (ours, theirs) = (a.setup.definitions.envelopes, b.setup.definitions.envelopes)
+  prove every word: Text {
+    key = unicode.name_key(word)
+    ours.find_where(envelope => unicode.name_key(envelope.name) == key)
+      == theirs.find_where(envelope => unicode.name_key(envelope.name) == key)
   }
 }
 
