@@ -40,8 +40,8 @@ None.
 - A card's effects and options are printed with its text, so they show the names of the cards that
   they mention or need. Its outcomes are only printed when they're chosen, and afterward by `card`
   and `envelope`.
-- A move that leaves a choice still finishes. Choices queue in the order that their cards and letters
-  were shown, wherever the cards go afterward.
+- A move that leaves a choice still finishes. Choices queue in the order that their cards and
+  letters were shown, wherever the cards go afterward.
 - While a choice waits, a line about the oldest ends the welcome, `table`, and the answer to each
   successful move or undo. A correctly typed `draw`, `peek` or `open` gets that line alone, even if
   there's another reason to refuse it.

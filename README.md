@@ -15,6 +15,7 @@ Then type one command on each line, such as these:
     draw ann story
     ok
     open bo desk
+    choose leave
     destroy logbook
     undo
     table
@@ -23,6 +24,13 @@ Then type one command on each line, such as these:
 `help` lists the rest. Type `ok` once everyone has read what was revealed. Until you do, every
 restart shows it again. `undo` goes back as far as the last move that revealed something, even in a
 later sitting. There's no need to save, and any way of stopping is safe.
+
+Some cards and letters have options. Drawing or opening one leaves that player a choice, and nobody
+can draw, peek or open until `choose OPTION` has answered it. You only learn an option's outcome by
+choosing it, and the first time, that can't be taken back.
+
+Copying, decoding or limiting the size of a save is cheating that the program doesn't defend
+against. So is reading the publisher's file.
 
 The exit code is 2 for a wrong command line, and 1 if a file or the output couldn't be read or
 written. A refused move is only a message.
@@ -50,7 +58,19 @@ which is the one that it's under, or else the one after `for` or `into`.
 
 The `then` lines happen in order when a card is drawn or an envelope is opened. They are
 `draw DECK`, `open ENVELOPE`, `discard CARD`, `destroy CARD`, `shuffle DECK` and `reshuffle DECK`,
-which shuffles the discards back in. CARD may be `this`. campaigns/lighthouse.txt is a short game.
+which shuffles the discards back in. CARD may be `this`.
+
+A card or a letter may end with options:
+
+    option pay needs coin: Pay him.
+      > He rows you over.
+      then destroy coin
+    option swim: Swim for it.
+
+The text and `then` lines under an option, up to the next option, card, deck or envelope, are its
+hidden outcome. There, `this` is still the card. With `needs CARD`, some player has to hold that
+card, and at least one option has to need nothing. Options' names need only differ within one card
+or letter. campaigns/lighthouse.txt is a short game.
 
 ## What's proved
 The proofs cover the calls that return, and take the standard library's file calls on trust.
@@ -61,25 +81,35 @@ The proofs cover the calls that return, and take the standard library's file cal
 - A sitting starts from what's in the save, and the bytes of a save read back as the same campaign.
   No save loses a revelation that the one before had.
 - `new` only saves after it has found that the folder has no save. No command removes a save.
-- `new` gives each campaign a secret of 32 fresh random bytes, and prints only that it's ready. Moves
-  and undo use no clock or outside randomness, so the same campaign and move give the same cards.
+- `new` gives each campaign a secret of 32 fresh random bytes, and prints only that it's ready.
+  Moves and undo use no clock or outside randomness, so the same campaign and move give the same
+  cards.
 
 **Undo and repeats**
-- A move that reports a card which was face down, or opens an envelope, counts as a revelation. A
-  move that isn't a draw, a peek or an opening never does.
+- A move that reports a card which was face down, opens an envelope or shows a new outcome counts as
+  a revelation. Naming the card that a choice is for doesn't count, since it doesn't say where that
+  is. A move that isn't a draw, a peek, an opening or a `choose` is never a revelation.
 - Undo works exactly when the last move isn't a revelation, and restores the campaign exactly, with
-  its future shuffles. An `ok` that came in between stands.
+  its future shuffles and waiting choices. An `ok` that came in between stands.
 - Each revelation joins the list that a restart repeats, and the welcome has that list in it. Only a
   typed `ok` shortens it, so Ctrl-D and `quit` can't. A move is shown before the next line is read.
 
+**Choices**
+- Only `choose` uncovers an outcome, which is that of the option named, on the oldest choice. Once
+  it's uncovered, neither that move nor the outcome is lost by any undo or later save.
+- Waiting choices keep their order. No move but `choose` ends one, and that ends just the oldest.
+- Wherever the cards are, the oldest choice has an option that `choose` accepts by its name. That
+  typing the name gets it there is only tested.
+
 **Secrets**
-- Take two campaigns that look the same to the players, but have other shuffles, other unseen cards
-  and other things in their sealed envelopes. They have the same welcome and prompt, and they answer
-  any line in the same words, unless it makes a move in both. That covers every view and refusal.
-  src/secrecy.stet says what looking the same means. It takes a seen card's deck, text and effects
-  as known. That a revelation has shown them is only tested.
+- Take two campaigns that look the same to the players, but have other shuffles, other unseen cards,
+  other things in their sealed envelopes and other outcomes for the options that haven't been
+  chosen. They have the same welcome and prompt, and they answer any line in the same words, unless
+  it makes a move in both. That covers every view and refusal. src/secrecy.stet says what looking
+  the same means. It takes as known a seen card's deck, text, effects and options, the chosen
+  outcomes, and the waiting choices. That the moves have shown them is only tested.
 - What a move reports names only cards that have been seen by its end, and is worded without any
-  secret. The effects on a card or a letter do name the cards that they act on.
+  secret. Effects and options do name the cards that they act on or need.
 
 **Cards**
 - Every card is in exactly one pile, no card is added or dropped, and only undo moves a destroyed
@@ -91,12 +121,13 @@ The proofs cover the calls that return, and take the standard library's file cal
 ## What's only tested
 - That the disk keeps a save. The tests kill the program, cut the power and fail the disk at each
   file operation, on a simulated machine. A script also kills the real program.
-- That a move which can be undone has the same outcome whatever the hidden cards are, and that the
-  gaps which face-down cards leave in a pile don't depend on their order. Random games are played at
-  two tables with different secrets or differently packed cards, and all their words are compared.
-- What each move and effect does otherwise, which moves are refused, and that a draw or a peek only
-  counts as a revelation if it turned a card over or opened an envelope. Random games are compared
-  with a plain model of paper cards.
+- That a move which can be undone has the same result whatever the hidden cards are, that no move
+  sets off the effects of an option that wasn't chosen, and that the gaps which face-down cards
+  leave in a pile don't depend on their order. Random games are played at two tables with different
+  secrets or differently packed cards, and all their words are compared.
+- What each move and effect does otherwise, which choices it leaves, which moves are refused, and
+  that a move only counts as a revelation if it turned a card over, opened an envelope or showed a
+  new outcome. Random games are compared with a plain model of paper cards.
 - The wording itself, and that each reveal is shown and repeated with its whole text.
 - That shuffles are fair and follow from the whole secret, and that a save from an earlier build
   carries on with the same cards.
@@ -104,7 +135,9 @@ The proofs cover the calls that return, and take the standard library's file cal
   can't play one campaign at once.
 
 ## What's checked as it runs
-Every load checks the save's digest, that each card is with its own deck, and that the history names
-only what has been shown. A save that fails is refused. A save isn't encrypted.
+Every load checks the save's digest, that each card is with its own deck, that each choice has an
+option which needs nothing and no two of one name, and that the history names only what has been
+shown. The options are checked in the same way when the publisher's file is read. A save that fails
+is refused. A save isn't encrypted.
 
 Each move rewrites the whole save. That takes about 2 ms for the sample, and 25 ms for 10,000 cards.
