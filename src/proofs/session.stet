@@ -73,6 +73,10 @@ proof fn readings_agree(a: Campaign, b: Campaign, line: Str) {
     ours.find_where(envelope => unicode.name_key(envelope.name) == key)
       == theirs.find_where(envelope => unicode.name_key(envelope.name) == key)
   }
+
+  prove every card in a.board.seen.keys() {
+    a.setup.definitions.cards[card].name == b.setup.definitions.cards[card].name
+  }
 }
 
 proof fn refusals_agree(a: Campaign, b: Campaign) {
