@@ -1,7 +1,11 @@
 # Notes
 
 ## Open questions
-None.
+1. Should a search that finds nothing stop undo? The ticket only says that no card moves. But "no
+   Gate Key in this deck" can be news about the hidden cards, and if it were a refusal, players could
+   try names for free, against rule 7. So where it's news, it's a revelation, as described below.
+2. Should the history and the repeats say which name such a search was for? Today they have just the
+   ticket's line, "The gear deck has no card by that name."
 
 ## Rules that must always hold
 1. We're never shown anything that hasn't been saved, with all of its consequences.
@@ -17,6 +21,8 @@ None.
 10. Once we've seen a new outcome, no undo, kill or restart lets us answer that choice differently.
 11. A waiting choice can always be answered, and only ends when we answer it or take back the move
     that left it.
+12. A search moves only the card that we named, and leaves the others in their order.
+13. A search never brings back a destroyed card, or takes one out of a sealed envelope.
 
 ## Other rules
 - Cards that have left play forever are in one more discard pile, "destroyed", from which no move
@@ -24,11 +30,17 @@ None.
 - Hands aren't secret. The players share one screen, so a card that one has seen, all have seen.
 - Turning over any face-down card is a revelation, even one that the players could have worked out,
   such as a deck's only card.
-- The companion keeps the cards, and doesn't referee. Players may peek, shuffle or destroy when they
-  like, except that they can't peek while a choice waits, and the history shows that they did.
+- The companion keeps the cards, and doesn't referee. Players may peek, search, shuffle or destroy
+  when they like, except that they can't peek or search while a choice waits, and the history shows
+  that they did.
 - A card that was peeked at, or returned to a deck, is known until that deck is shuffled. Drawing it
-  can be undone, unless its effects reveal something.
-- Players can only move a card that's in a hand or a discard pile.
+  can be undone, unless its effects reveal something. Searching it out can always be undone.
+- Except by a search, players can only move a named card that's in a hand or a discard pile.
+- A search looks in the deck alone, and not in its discards. It doesn't shuffle the deck, whose known
+  cards stay known.
+- A search that finds nothing is a revelation if no card by that name has been seen and the deck has
+  a card that hasn't been seen. It's then saved, listed and repeated like any other, even if it was
+  tried before. Otherwise the table already tells the answer, so it's refused, in the same words.
 - A draw or a peek of more cards than the deck has is refused. Discards never go back by themselves.
 - Effects never refuse a move. A draw from an empty deck says so. Opening an open envelope,
   discarding a card that's in no hand and destroying a destroyed card do nothing.
@@ -36,15 +48,15 @@ None.
   shown.
 - A card's effects happen, and its options leave a choice, each time it's drawn, but only once in
   the chain that one draw, envelope or outcome sets off. A peek doesn't set them off, and nor does
-  finding the card in an envelope.
+  finding the card in an envelope or by a search.
 - A card's effects and options are printed with its text, so they show the names of the cards that
   they mention or need. Its outcomes are only printed when they're chosen, and afterward by `card`
   and `envelope`.
 - A move that leaves a choice still finishes. Choices queue in the order that their cards and
   letters were shown, wherever the cards go afterward.
 - While a choice waits, a line about the oldest ends the welcome, `table`, and the answer to each
-  successful move or undo. A correctly typed `draw`, `peek` or `open` gets that line alone, even if
-  there's another reason to refuse it.
+  successful move or undo. A correctly typed `draw`, `peek`, `search` or `open` gets that line
+  alone, even if there's another reason to refuse it.
 - `choose` answers the oldest choice, and its effects happen for the player who was asked. A card
   that the option needs may be in any player's hand, and stays there unless an effect moves it.
 - The first choosing of an option in a campaign is a revelation, even if its outcome is empty.
@@ -52,7 +64,8 @@ None.
   first again. Undoing any move removes the choices that it left.
 - Finding a card in an envelope names the deck that it belongs to.
 - An envelope that adds cards to a deck shuffles that deck, even one that started in order.
-- A card that hasn't been seen gets the same answer as one that doesn't exist.
+- A card that hasn't been seen gets the same answer as one that doesn't exist, unless a search finds
+  it.
 - A campaign keeps its own copy of the definitions, so later edits to the file don't reach it.
 - The publisher's file can't have control characters, or a tab inside a line. Any kind of space,
   such as a no-break one, ends a name there. A name may have invisible characters, such as a soft
