@@ -32,8 +32,9 @@ pub type Board {
   pub readonly opened: Set<EnvelopeId> = Set(),
   pub readonly waiting: List<Choice> = [],     // The oldest is first.
   pub readonly chosen: Set<OptionId> = Set(),  // The players have seen these options' outcomes.
-  // How many times a card has been turned over, an envelope opened or a new outcome shown. A card
-  // that was seen before counts again after a shuffle, since its place in the deck is news.
+  // How many times a card has been turned over, an envelope opened, a new outcome shown or a card
+  // ruled out of a deck. A card that was seen before counts again after a shuffle, since its place
+  // in the deck is news.
   pub readonly revelations: Int = 0,
   next_height: Int,  // Every height is nearer to 0 than this.
   shuffles: Int = 0,
@@ -167,6 +168,11 @@ pub fn Board.in_sight(self, pile: Pile) -> List<CardId?> {
   @cards_in(pile).map(card => if @spot(card).is_face_up { card } else { none })
 }
 
+// The players can tell this, since they know a pile's size and which seen cards are in it.
+pub fn Board.has_unseen_card(self, pile: Pile) -> Bool {
+  @cards_in(pile).any(card => not @seen.has(card))
+}
+
 pub fn Board.turn_over(edit self, card: CardId) {
   if @spot(card).is_face_up { return }
   @spots[Int(card)].is_face_up = true
@@ -178,6 +184,9 @@ pub fn Board.break_seal(edit self, envelope: EnvelopeId) {
   @opened.add(envelope)
   @revelations += 1
 }
+
+// The players learn that a card isn't among the unseen ones in a deck.
+pub fn Board.rule_out(edit self) { @revelations += 1 }
 
 pub fn Board.ask(edit self, choice: Choice) {
   proved require is_shown(choice.source, @seen, @opened)

@@ -83,6 +83,11 @@ pub data Card {
   face: Face = Face {},
 }
 
+pub fn Definitions.find_card(self, among: [CardId], name: Str) -> CardId? {
+  key = unicode.name_key(name)
+  among.first_where(card => unicode.name_key(@cards[card].name) == key)
+}
+
 // The envelope that a card starts in, and where the card goes when that's opened.
 pub data Sealed { envelope: EnvelopeId, destination: Destination }
 pub type Destination = hand | deck

@@ -117,6 +117,7 @@ pub fn line_for(setup: Setup, move: Move) -> Text {
     :reshuffle(deck) => "reshuffle {setup.deck_name(deck)}"
     :open(player, envelope) => "open {setup.players[player]} {setup.envelope_name(envelope)}"
     :choose(name) => "choose {name}"
+    :search(player, deck, name) => "search {setup.players[player]} {setup.deck_name(deck)} {name}"
   }
 }
 

@@ -16,7 +16,8 @@ pub type Move =
   | shuffle(DeckId)
   | reshuffle(DeckId)
   | open(PlayerId, EnvelopeId)
-  | choose(name: Text)  // Answers the oldest choice.
+  | choose(name: Text)                    // Answers the oldest choice.
+  | search(PlayerId, DeckId, name: Text)  // The name may be an unseen card's, or no card's.
 
 pub fn Move.choices_answered(self) -> Size {
   if self is :choose(_) { 1 } else { 0 }
@@ -31,7 +32,7 @@ pub spec fn Move.is_public(self, board: Board) -> Bool {
 
 // The move only rearranges cards, so a mistake in it can always be taken back.
 pub spec fn Move.is_tidying(self) -> Bool {
-  self is not :draw(_, _, _) | :peek(_, _) | :open(_, _) | :choose(_)
+  self is not :draw(_, _, _) | :peek(_, _) | :search(_, _, _) | :open(_, _) | :choose(_)
 }
 
 // Something that the players are told. A move has one or more.
@@ -51,6 +52,8 @@ pub type Event =
   | ran_out(DeckId)
   | effects_skipped(CardId)
   | chose(PlayerId, OptionId)
+  | searched_out(PlayerId, CardId)
+  | searched_in_vain(DeckId)
 
 // The card that the event tells the players about.
 pub spec fn Event.card(self) -> CardId? {
@@ -58,15 +61,17 @@ pub spec fn Event.card(self) -> CardId? {
     :drew(_, card) | :received(_, card) | :found(_, card) | :put_back(card, _) => card
     :peeked(card) | :discarded(card) | :destroyed(card) | :lost(card) | :effects_skipped(card) =>
       card
+    :searched_out(_, card) => card
     :shuffled(_) | :reshuffled(_) | :opened(_, _) | :added(_, _) | :ran_out(_) => none
+    :searched_in_vain(_) => none
     :chose(_, _) => none  // It names its card, but doesn't say where that is.
   }
 }
 
-// The event names no card that was face down on this board, opens no envelope, and shows no new
-// outcome.
+// The event names no card that was face down on this board, opens no envelope, shows no new
+// outcome, and rules no card out of a deck.
 pub spec fn Event.is_old_news(self, board: Board) -> Bool {
-  self is not :opened(_, _)
+  self is not :opened(_, _) | :searched_in_vain(_)
     and (if self is :chose(_, option) { board.chosen.has(option) })
     and if @card() is some(card) { board.has(card) and board.spot(card).is_face_up }
 }
@@ -125,6 +130,7 @@ pub type Refusal =
   | must_choose(Choice)
   | no_choice
   | needs(CardId)
+  | not_in_deck(DeckId)
 
 // The refusal names no card that's unseen, unless the waiting choice's options have named it.
 pub spec fn Refusal.is_public(self, definitions: Definitions, board: Board) -> Bool {
@@ -134,13 +140,14 @@ pub spec fn Refusal.is_public(self, definitions: Definitions, board: Board) -> B
     :needs(card) => board.waiting.first() is some(choice)
       and definitions.has_options(choice.source)
       and any option in definitions.face(choice.source).options { option.needs == card }
-    :too_few_cards(_, _) | :already_open(_) | :locked(_) | :no_choice => true
+    :too_few_cards(_, _) | :already_open(_) | :locked(_) | :no_choice | :not_in_deck(_) => true
   }
 }
 
 // A refusal leaves no trace, so it may only depend on what the players already know.
 pub fn refusal(definitions: Definitions, board: Board, move: Move) -> Refusal? {
-  if move is :draw(_, _, _) | :peek(_, _) | :open(_, _) and board.waiting.first() is some(choice) {
+  if move is :draw(_, _, _) | :peek(_, _) | :search(_, _, _) | :open(_, _)
+      and board.waiting.first() is some(choice) {
     return :must_choose(choice)
   }
 
@@ -148,6 +155,11 @@ pub fn refusal(definitions: Definitions, board: Board, move: Move) -> Refusal? {
     :draw(_, deck, count) | :peek(deck, count) => {
       left = board.in_sight(:deck(deck)).size
       if count > left { :too_few_cards(deck, left) } else { none }
+    }
+    :search(_, deck, name) => if may_be_in(definitions, board, deck, name) {
+      none
+    } else {
+      :not_in_deck(deck)
     }
     :discard(card) if board.spot(card).pile == :discards(definitions.cards[card].deck) =>
       :already_there(card)
@@ -175,6 +187,15 @@ pub fn refusal(definitions: Definitions, board: Board, move: Move) -> Refusal? {
   }
 }
 
+// For all that the players know, the deck may have a card by this name.
+fn may_be_in(definitions: Definitions, board: Board, deck: DeckId, name: Str) -> Bool {
+  if definitions.find_card(board.seen.keys(), name) is some(card) {
+    board.spot(card).pile == :deck(deck)
+  } else {
+    board.has_unseen_card(:deck(deck))
+  }
+}
+
 // Makes the move with all of its consequences, and returns what the players are to be told.
 pub fn make(definitions: Definitions, edit board: Board, move: Move) -> List<Event> fails Refusal
     uses nothing {
@@ -197,6 +218,7 @@ pub fn make(definitions: Definitions, edit board: Board, move: Move) -> List<Eve
     :open(player, envelope) => resolve(definitions, edit board, player, [:open(envelope)])
     :choose(name) => choose(definitions, edit board, name)
     :peek(deck, count) => peek(edit board, deck, count)
+    :search(player, deck, name) => search(definitions, edit board, player, deck, name)
     :discard(card) => discard(definitions, edit board, card)
     :destroy(card) => destroy(edit board, card)
     :shuffle(deck) => shuffle(edit board, deck)
@@ -414,6 +436,25 @@ fn peek(edit board: Board, deck: DeckId, count: Count) -> List<Event> {
   }
 
   events
+}
+
+// The players thought that the card might be there, so it's news if it isn't.
+fn search(
+  definitions: Definitions,
+  edit board: Board,
+  player: PlayerId,
+  deck: DeckId,
+  name: Str,
+) -> List<Event> {
+  claim is_fair(old board, board, result)
+
+  if definitions.find_card(board.cards_in(:deck(deck)), name) is some(card) {
+    board.put(card, :hand(player))
+    [:searched_out(player, card)]
+  } else {
+    board.rule_out()
+    [:searched_in_vain(deck)]
+  }
 }
 
 fn discard(definitions: Definitions, edit board: Board, card: CardId) -> List<Event> {

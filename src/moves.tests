@@ -173,11 +173,18 @@ test "a card asks once in a chain, and again in the next" {
   expect game.board.waiting.map(choice => choice.source) == [:card(asker), :card(asker)]
 }
 
-test "a waiting choice stops a draw, a peek or an opening, before any other reason does" {
+test "a waiting choice stops a draw, a peek, a search or an opening, before any other reason does" {
   var game = Game("deck d in order\ncard a: A\noption x: X\ncard b: B\nlocked envelope letter: L")
   _ = game.make(:peek(deck, 1))
   _ = game.make(:draw(ann, deck, 1))
-  move: Move = each(:draw(bo, deck, 1), :draw(bo, deck, 9), :peek(deck, 1), :open(bo, letter))
+  move: Move = each(
+    :draw(bo, deck, 1),
+    :draw(bo, deck, 9),
+    :peek(deck, 1),
+    :search(bo, deck, "a"),
+    :search(bo, deck, "b"),
+    :open(bo, letter),
+  )
   expect refusal(game.definitions, game.board, move)
     == :must_choose(Choice { player: ann, source: :card(a) })
   for tidying in [Move.give(a, bo), :discard(a), :shuffle(deck), :destroy(a)] {
@@ -216,4 +223,39 @@ test "an option needs its card in any hand, and its effects are one new chain fo
       + redraw
       + [:effects_skipped(a)]
   expect game.board.waiting == [Choice { player: bo, source: :card(a) }]
+}
+
+test "a search takes one card from anywhere in the deck, and sets nothing off" {
+  var game = Game("deck d in order\ncard a: A\ncard Bell: B\nthen draw d\noption x: X\ncard c: C")
+  _ = game.make(:peek(deck, 1))
+  expect game.make(:search(bo, deck, "bELL")) == [:searched_out(bo, b)]
+  expect game.board.cards_in(:hand(bo)) == [b] and game.board.waiting.is_empty()
+  expect game.board.in_sight(:deck(deck)) == [a, none] and game.board.revelations == 2
+  expect game.make(:search(ann, deck, "a")) == [:searched_out(ann, a)]
+  expect game.board.revelations == 2
+}
+
+test "a search for a seen card that's elsewhere is refused" {
+  var game = Game("{three_cards}\ncard e: E\ndeck other\ncard f: F")
+  _ = game.make(:draw(ann, deck, 3))
+  _ = game.make(:discard(a))
+  _ = game.make(:destroy(b))
+  _ = game.make(:peek(DeckId(1), 1))
+  expect game.make(:search(bo, deck, each("a", "b", "c", "f"))) fails :not_in_deck(_)
+}
+
+const scattered = "deck d\ncard a: A\ndeck e\ncard b: B\nenvelope letter: L\ncard c into d: C"
+
+test "it's a revelation that a name isn't among a deck's unseen cards" {
+  var game = Game(scattered)
+  spots = copy game.board.spots
+  expect game.make(:search(bo, deck, each("b", "c", "zebra"))) == [:searched_in_vain(deck)]
+  expect game.board.spots == spots and game.board.seen.is_empty() and game.board.revelations == 1
+}
+
+test "a search for an unseen name is refused if the deck has only seen cards, or none" {
+  var game = Game(scattered)
+  _ = game.make(each(Move.peek(deck, 1), :draw(ann, deck, 1)))
+  if each(true, false) { _ = game.make(:shuffle(deck)) }
+  expect game.make(:search(bo, deck, each("b", "c", "zebra"))) fails :not_in_deck(_)
 }

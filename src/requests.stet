@@ -8,6 +8,7 @@ import ./setup { PlayerId }
 pub table Verb | word: Str   | operands: Str         | purpose: Str {
   draw         | "draw"      | "PLAYER DECK [COUNT]" | "draw cards into a hand"
   peek         | "peek"      | "DECK [COUNT]"        | "look at the top of a deck"
+  search       | "search"    | "PLAYER DECK CARD"    | "take a named card from a deck"
   discard      | "discard"   | "CARD"                | "put a card on its deck's discard pile"
   give         | "give"      | "CARD PLAYER"         | "move a card to a hand"
   put_back     | "return"    | "CARD top|bottom"     | "put a card back in its deck"
@@ -43,7 +44,7 @@ pub fn parse(campaign: Campaign, line: Str) -> Request fails Misreading {
   // Nothing else that players type stops a reveal from being repeated.
   claim if succeeds and result is :confirm { unicode.name_key(line).words().list() is ["ok"] }
 
-  // Players can only name a card that they've seen.
+  // Players can only name a card that they've seen. A search keeps the name as a word.
   claim if succeeds and result is :look(:card(card)) { campaign.board.seen.has(card) }
   claim if succeeds and result is :move(move) { move.is_public(campaign.board) }
 
@@ -58,6 +59,8 @@ pub fn parse(campaign: Campaign, line: Str) -> Request fails Misreading {
       :move(:draw(find_player(campaign, player), find_deck(campaign, deck), parse_count(count)))
     (:peek, [deck]) => :move(:peek(find_deck(campaign, deck), 1))
     (:peek, [deck, count]) => :move(:peek(find_deck(campaign, deck), parse_count(count)))
+    (:search, [player, deck, name]) =>
+      :move(:search(find_player(campaign, player), find_deck(campaign, deck), name))
     (:discard, [card]) => :move(:discard(find_card(campaign, card)))
     (:give, [card, player]) =>
       :move(:give(find_card(campaign, card), find_player(campaign, player)))
@@ -108,8 +111,6 @@ fn find_envelope(campaign: Campaign, word: Str) -> EnvelopeId {
 fn find_card(campaign: Campaign, word: Str) -> CardId {
   claim if succeeds { campaign.board.seen.has(result) }
 
-  definitions = campaign.setup.definitions
   seen = campaign.board.seen.keys()
-  seen.first_where(card => is_named(definitions.cards[card].name, word))
-    else fail Misreading.unseen_card
+  campaign.setup.definitions.find_card(seen, word) else fail Misreading.unseen_card
 }

@@ -23,6 +23,8 @@ expect request("return a top") == :move(:put_back(a, :top))
 expect request("shuffle d") == :move(:shuffle(deck))
 expect request("reshuffle d") == :move(:reshuffle(deck))
 expect request("choose SWIM") == :move(:choose("swim"))
+expect request("Search BO D A") == :move(:search(bo, deck, "a"))
+expect request("search bo d zebra") == :move(:search(bo, deck, "zebra"))
 expect request("undo") == :undo
 expect request(" OK ") == :confirm
 expect request("table") == :look(:overview)
@@ -36,11 +38,12 @@ expect request("draw {each("an", "anna")} d") fails :unknown_player
 
 expect request(each("", "dance")) fails :unknown_verb
 expect request(each("choose", "choose a b")) fails :usage(:choose)
+expect request(each("search", "search bo d", "search bo d a b")) fails :usage(:search)
 expect request("undo 2") fails :usage(:undo)
 expect request("return a middle") fails :usage(:put_back)
 expect request("peek d {each("0", "-1", "x", "99999999999999999999")}") fails :bad_count
-expect request("draw cy d") fails :unknown_player
-expect request("shuffle e") fails :unknown_deck
+expect request(each("draw cy d", "search cy d a")) fails :unknown_player
+expect request(each("shuffle e", "search bo e a")) fails :unknown_deck
 expect request("open ann d") fails :unknown_envelope
 
 test "a card that hasn't been seen can't be told from one that doesn't exist" {

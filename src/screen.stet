@@ -92,16 +92,26 @@ fn sentence(setup: Setup, event: Event) -> Text {
       name = setup.definitions.option(id).name
       "{setup.players[player]} chooses {name} for {source_label(setup, id.source)}."
     }
+    :searched_out(player, card) => {
+      deck = setup.deck_name(setup.definitions.cards[card].deck)
+      "{setup.players[player]} searches the {deck} deck and finds {setup.card_label(card)}."
+    }
+    :searched_in_vain(deck) => not_in_deck(setup, deck)
   }
+}
+
+fn not_in_deck(setup: Setup, deck: DeckId) -> Text {
+  "The {setup.deck_name(deck)} deck has no card by that name."
 }
 
 fn face_shown(setup: Setup, event: Event) -> Text {
   match event {
-    :drew(_, card) | :peeked(card) | :lost(card) | :found(_, card) => face_text(setup, :card(card))
+    :drew(_, card) | :peeked(card) | :lost(card) | :found(_, card) | :searched_out(_, card) =>
+      face_text(setup, :card(card))
     :opened(_, envelope) => face_text(setup, :letter(envelope))
     :chose(_, option) => outcome_text(setup, option, "  | ")
     :discarded(_) | :destroyed(_) | :received(_, _) | :put_back(_, _) | :effects_skipped(_) => ""
-    :shuffled(_) | :reshuffled(_) | :added(_, _) | :ran_out(_) => ""
+    :shuffled(_) | :reshuffled(_) | :added(_, _) | :ran_out(_) | :searched_in_vain(_) => ""
   }
 }
 
@@ -266,6 +276,7 @@ pub fn refusal(setup: Setup, reason: Refusal) -> Text {
     :must_choose(choice) => choice_line(setup, choice)
     :no_choice => "There's no choice to make.\n"
     :needs(card) => "That option needs {setup.definitions.cards[card].name} in a hand.\n"
+    :not_in_deck(deck) => "{not_in_deck(setup, deck)}\n"
   }
 }
 

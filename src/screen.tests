@@ -59,6 +59,19 @@ test "a peek shows a card's effects along with its text" {
   expect view(campaign, :card(a)) == "Anchor [a] is in the d deck.\n{face}"
 }
 
+test "a search shows a card as a peek does" {
+  var campaign = new_campaign()
+  campaign.play(:search(bo, deck, "a"))
+  expect in_full(campaign.setup, campaign.history[0])
+    == "Bo searches the d deck and finds Anchor [a].\n  | It's heavy.\n  | When drawn: discard a.\n"
+}
+
+test "the help lists search after peek" {
+  expect view(new_campaign(), :help).contains(
+    "look at the top of a deck\n  search PLAYER DECK CARD   take a named card from a deck\n"
+  )
+}
+
 test "options come last wherever a text is shown, and their outcomes don't" {
   options = "option Pay needs B: Pay him.\n> He rows.\nthen destroy b\noption swim: Swim.\n> Cold."
   var campaign = Campaign.new(
@@ -209,6 +222,7 @@ test "what turns no card over takes one line" {
     (:shuffled(deck), "The d deck is shuffled."),
     (:reshuffled(deck), "The d deck is shuffled with its discards."),
     (:added(deck, 2), "The d deck gains 2 cards, unseen, and is shuffled."),
+    (:searched_in_vain(deck), "The d deck has no card by that name."),
   )
   turn = Turn { events: [event], is_revelation: false }
   expect in_full(new_campaign().setup, turn) == "{line}\n"
@@ -224,6 +238,7 @@ test "a refusal gives its reason, and nothing more" {
     (:locked(letter), "The letter envelope is locked. The game will open it."),
     (:no_choice, "There's no choice to make."),
     (:needs(b), "That option needs b in a hand."),
+    (:not_in_deck(deck), "The d deck has no card by that name."),
   )
   expect refusal(new_campaign().setup, reason) == "{line}\n"
 }

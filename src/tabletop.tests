@@ -12,6 +12,7 @@ type Tabletop {
   definitions: Definitions,
   piles: Map<Pile, List<CardId>> = Map(),  // Each from the top down.
   known: Set<CardId> = Set(),              // The cards that the players could point to.
+  seen: Set<CardId> = Set(),
   opened: Set<EnvelopeId> = Set(),
   queue: List<Choice> = [],
   chosen: Set<OptionId> = Set(),
@@ -63,6 +64,16 @@ fn Tabletop.offered(self, name: Str) -> OptionId? {
   OptionId { source, number }
 }
 
+fn Tabletop.in_deck(self, deck: DeckId, name: Str) -> CardId? {
+  @cards(:deck(deck)).first_where(card => @definitions.cards[card].name == name)
+}
+
+// The players can account for neither the card nor all of the deck.
+fn Tabletop.is_absence_news(self, deck: DeckId, name: Str) -> Bool {
+  not @seen.any(card => @definitions.cards[card].name == name)
+    and @seen.count(card => @pile_of(card) == :deck(deck)) < @cards(:deck(deck)).size
+}
+
 fn Tabletop.refusal(self, move: Move) -> Refusal? {
   match move {
     :choose(_) if @queue.is_empty() => :no_choice
@@ -71,7 +82,10 @@ fn Tabletop.refusal(self, move: Move) -> Refusal? {
       needed = try @face(option.source).options[option.number].needs
       if @pile_of(needed) is :hand(_) { none } else { :needs(needed) }
     }
-    :draw(_, _, _) | :peek(_, _) | :open(_, _) if not @queue.is_empty() => :must_choose(@queue[0])
+    :draw(_, _, _) | :peek(_, _) | :search(_, _, _) | :open(_, _) if not @queue.is_empty() =>
+      :must_choose(@queue[0])
+    :search(_, deck, name) if @in_deck(deck, name) is none and not @is_absence_news(deck, name) =>
+      :not_in_deck(deck)
     :draw(_, deck, count) | :peek(deck, count) if count > @cards(:deck(deck)).size =>
       :too_few_cards(deck, @cards(:deck(deck)).size)
     :open(_, envelope) if @opened.has(envelope) => :already_open(envelope)
@@ -104,6 +118,11 @@ fn Tabletop.play(edit self, move: Move, take draws: List<CardId>) {
     :shuffle(deck) => @mix([], deck, :shuffled(deck))
     :reshuffle(deck) => @mix(@cards(:discards(deck)), deck, :reshuffled(deck))
     :choose(name) => @choose(@offered(name) else panic("it would have been refused"))
+    :search(player, deck, name) => if @in_deck(deck, name) is some(card) {
+      @lay(card, :hand(player), :searched_out(player, card))
+    } else {
+      (@events, @is_news) = ([:searched_in_vain(deck)], true)
+    }
   }
 }
 
@@ -180,6 +199,7 @@ fn Tabletop.open(edit self, player: PlayerId, envelope: EnvelopeId) {
 fn Tabletop.show(edit self, card: CardId, event: Event) {
   if not @known.has(card) { @is_news = true }
   @known.add(card)
+  @seen.add(card)
   @events.push(event)
 }
 
