@@ -386,6 +386,188 @@ test "choices are made, taken back, repeated and read again, over five sittings"
   })
 }
 
+const shed = """
+  campaign The Shed
+  deck gear in order
+  card rope: Tarred Rope
+    > Forty feet.
+  card horn: Foghorn
+    > Something always answers.
+    then draw road
+    option blow: Blow it.
+      > The fog lifts.
+  card oil: Lamp Oil
+  card axe: Axe
+  card net: Net
+  deck road in order
+  card ferry: The Ferryman
+    option pay needs net: Give him the net.
+      > He rows you over.
+    option swim: Swim for it.
+  envelope note: Open at dusk.
+  card key into gear: Gate Key
+  """
+
+const shed_welcome = "The Shed. Type help for the commands.\n"
+const not_in_gear = "The gear deck has no card by that name.\n"
+
+fn in_the_shed(scene: fn()) {
+  on_machine(() => {
+    write_file("shed.txt", shed)
+    expect run_command("new shed.txt game Ann Bo")
+      == CommandResult { stdout: "The Shed is shuffled and ready to play.\n" }
+    scene()
+  })
+}
+
+test "cards are searched for, taken back and repeated, over five sittings" with scenarios {
+  in_the_shed(() => {
+    expect play("search ann gear HORN\nundo\ntable") == """
+      {shed_welcome}Ann searches the gear deck and finds Foghorn [horn].
+        | Something always answers.
+        | When drawn: draw from road.
+        | Option blow: Blow it.
+      The last move revealed something, so it can't be taken back.
+      Deck gear: 4 cards face down
+      Deck road: 1 card face down
+      Ann holds: Foghorn [horn]
+      Bo holds: nothing
+      Envelope note: sealed. Open at dusk.
+      Destroyed: nothing
+
+      """
+    expect play("ok\npeek gear 3\nok\nsearch bo gear oil\ntable\nundo\ntable") == """
+      {shed_welcome}{missed}Ann searches the gear deck and finds Foghorn [horn].
+        | Something always answers.
+        | When drawn: draw from road.
+        | Option blow: Blow it.
+      Your last move was number 1: Ann searches the gear deck and finds Foghorn [horn].
+      Noted. Nothing so far will be repeated.
+      You peek at Tarred Rope [rope].
+        | Forty feet.
+      You peek at Lamp Oil [oil].
+      You peek at Axe [axe].
+      Noted. Nothing so far will be repeated.
+      Bo searches the gear deck and finds Lamp Oil [oil].
+      Deck gear: Tarred Rope [rope], Axe [axe], 1 card face down
+      Deck road: 1 card face down
+      Ann holds: Foghorn [horn]
+      Bo holds: Lamp Oil [oil]
+      Envelope note: sealed. Open at dusk.
+      Destroyed: nothing
+      Taken back: Bo searches the gear deck and finds Lamp Oil [oil].
+      Deck gear: Tarred Rope [rope], Lamp Oil [oil], Axe [axe], 1 card face down
+      Deck road: 1 card face down
+      Ann holds: Foghorn [horn]
+      Bo holds: nothing
+      Envelope note: sealed. Open at dusk.
+      Destroyed: nothing
+
+      """
+    expect play(
+      "draw ann gear\ndiscard rope\nsearch bo gear rope\nsearch bo gear horn\n"
+        + "search bo road oil\ndestroy horn\nsearch bo gear horn\nundo\nundo\nundo\ntable"
+    ) == """
+      {shed_welcome}Your last move was number 2: You peek at Tarred Rope [rope].
+      Ann draws Tarred Rope [rope].
+        | Forty feet.
+      Tarred Rope [rope] is discarded.
+      The gear deck has no card by that name.
+      The gear deck has no card by that name.
+      The road deck has no card by that name.
+      Foghorn [horn] is destroyed.
+      The gear deck has no card by that name.
+      Taken back: Foghorn [horn] is destroyed.
+      Taken back: Tarred Rope [rope] is discarded.
+      Taken back: Ann draws Tarred Rope [rope].
+      Deck gear: Tarred Rope [rope], Lamp Oil [oil], Axe [axe], 1 card face down
+      Deck road: 1 card face down
+      Ann holds: Foghorn [horn]
+      Bo holds: nothing
+      Envelope note: sealed. Open at dusk.
+      Destroyed: nothing
+
+      """
+    expect play(
+      "search ann gear\nsearch cy gear net\nsearch ann shed net\ndraw ann road\n"
+        + "search ann gear net\nchoose swim\nsearch bo gear net\nok\nhistory"
+    ) == """
+      {shed_welcome}Your last move was number 2: You peek at Tarred Rope [rope].
+      Type it as: search PLAYER DECK CARD
+      There's no such player. The players are Ann, Bo.
+      There's no such deck. Type table for a list.
+      Ann draws The Ferryman [ferry].
+        | Option pay (needs net): Give him the net.
+        | Option swim: Swim for it.
+      Ann must choose for The Ferryman [ferry]: pay, swim.
+      Ann must choose for The Ferryman [ferry]: pay, swim.
+      Ann chooses swim for The Ferryman [ferry].
+      Bo searches the gear deck and finds Net [net].
+      Noted. Nothing so far will be repeated.
+         1* Ann searches the gear deck and finds Foghorn [horn].
+         2* You peek at Tarred Rope [rope].
+            You peek at Lamp Oil [oil].
+            You peek at Axe [axe].
+         3* Ann draws The Ferryman [ferry].
+         4* Ann chooses swim for The Ferryman [ferry].
+         5* Bo searches the gear deck and finds Net [net].
+      A * marks a revelation. You can take back 0 moves.
+
+      """
+    expect play("open ann note\nsearch bo gear key\nsearch ann gear axe\nundo\nok\ntable") == """
+      {shed_welcome}Your last move was number 5: Bo searches the gear deck and finds Net [net].
+      Ann opens the note envelope.
+      The gear deck gains 1 card, unseen, and is shuffled.
+      Bo searches the gear deck and finds Gate Key [key].
+      Ann searches the gear deck and finds Axe [axe].
+      The last move revealed something, so it can't be taken back.
+      Noted. Nothing so far will be repeated.
+      Deck gear: 2 cards face down
+      Deck road: nothing
+      Ann holds: Axe [axe], The Ferryman [ferry], Foghorn [horn]
+      Bo holds: Gate Key [key], Net [net]
+      Envelope note: opened
+      Destroyed: nothing
+
+      """
+  })
+}
+
+test "a search that rules out a hidden card stops undo and is repeated, whatever the name was"
+    with scenarios {
+  name = each("key", "ferry", "zebra")  // In the envelope, in another deck, and nowhere.
+  in_the_shed(() => {
+    _ = play("draw ann gear\nok\ndiscard rope")
+    expect play("search bo gear {name}\nundo") == """
+      {shed_welcome}Your last move was number 2: Tarred Rope [rope] is discarded.
+      {not_in_gear}The last move revealed something, so it can't be taken back.
+
+      """
+    expect play("history") == """
+      {shed_welcome}{missed}The gear deck has no card by that name.
+      Your last move was number 3: The gear deck has no card by that name.
+         1* Ann draws Tarred Rope [rope].
+         2  Tarred Rope [rope] is discarded.
+         3* {not_in_gear}A * marks a revelation. You can take back 0 moves.
+
+      """
+  })
+}
+
+test "whatever fails, the answer to a search is only shown once it's saved" with scenarios {
+  (name, answer) =
+    each(("net", "Bo searches the gear deck and finds Net [net].\n"), ("key", not_in_gear))
+  in_the_shed(() => {
+    shown = simulate(() => run_command("play game", input: "search bo gear {name}")).stdout
+    expect "{shed_welcome}{answer}".starts_with(shown)
+    power_loss()
+    restart = play("")
+    if shown.size > shed_welcome.size or restart != shed_welcome {
+      expect restart == "{shed_welcome}{missed}{answer}Your last move was number 1: {answer}"
+    }
+  })
+}
+
 // An earlier build made this save of the sample, and showed these cards for the lines below.
 const earlier_save: [u8] = embed "../test/golden/earlier.save"
 const earlier_output: [u8] = embed "../test/golden/earlier.txt"

@@ -203,3 +203,10 @@ test "an option is answered by typing its name as the waiting line prints it" {
   expect answer(folder, edit campaign, "draw ann d").ends_with("choose for A [a]: {name}.\n")
   expect answer(folder, edit campaign, "choose {name}") == "Ann chooses {name} for A [a].\n"
 }
+
+test "a card is searched out by typing its name as the publisher's file has it" {
+  name = each("Été", "E\u{301}te\u{301}", "İPEK", "ΟΔΟΣ", "Straße", "it´s", "so\u{ad}ft", "ok")
+  var campaign = Campaign.new(setup_of("deck d\ncard {name}: A"), [1])
+  expect answer(new_folder(), edit campaign, "search ann d {name}")
+    == "Ann searches the d deck and finds A [{name}].\n"
+}
