@@ -81,7 +81,7 @@ fn random_effect(edit rng: Rng) -> Effect {
   }
 }
 
-// A move only names a card that has been seen, as a typed one does.
+// Only a search names a card that hasn't been seen, or doesn't exist, as with typed moves.
 pub fn random_move(edit rng: Rng, board: Board) -> Move {
   if rng.chance(if board.waiting.is_empty() { 0.02 } else { 0.7 }) {
     return :choose("o{rng.below(max_options)}")
@@ -90,7 +90,7 @@ pub fn random_move(edit rng: Rng, board: Board) -> Move {
   (player, deck) = (PlayerId(rng.below(2)), random_deck(edit rng))
   card = rng.choice(board.seen.keys()) else return :draw(player, deck, 1)
   count = if rng.chance(0.7) { 1 } else { rng.between(2, 5) }
-  match rng.below(14) {
+  match rng.below(16) {
     0..=2 => :draw(player, deck, count)
     3 | 4 => :peek(deck, count)
     5 | 6 => :discard(card)
@@ -99,6 +99,8 @@ pub fn random_move(edit rng: Rng, board: Board) -> Move {
     9 | 10 => :put_back(card, if rng.chance(0.5) { :top } else { :bottom })
     11 => if rng.chance(0.5) { :shuffle(deck) } else { :reshuffle(deck) }
     12 => :reshuffle(deck)
+    13 => :search(player, deck, "c{Int(card)}")
+    14 => :search(player, deck, "c{rng.below(card_count + 6)}")
     else => :open(player, random_envelope(edit rng))
   }
 }

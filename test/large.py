@@ -33,6 +33,14 @@ out = run("play", "game", lines=["ok", *quiet_moves, *undos, "table", "seen", "h
 assert out.count("Taken back") == len(quiet_moves) and out.count("can't be taken back") == 1
 assert f"You have seen {CARDS + ENVELOPES:,} cards" in out
 
+# Each search goes through the whole deck, and finds a face-down card, a known one or nothing.
+run("new", "file.txt", "searches", "Ann")
+misses = ["search ann chain s0", "search ann chain nothing"]
+known = [f"search ann chain c{CARDS - 1}", "undo"]
+out = run("play", "searches", lines=["search ann chain c0", *misses, f"peek chain {CARDS - 1}", *known, *misses])
+assert out.count("Ann searches") == 3 and out.count("Taken back") == 1 and out.count("no card by that name") == 4
+assert "Your last move was number 4:" in run("play", "searches")
+
 # Every card leaves a choice, and the first has as many options as there are cards.
 with open("choices.txt", "w") as file:
     file.write("campaign Choices\ndeck chain in order\n")
