@@ -148,6 +148,8 @@ pub fn Board.cards_in(self, pile: Pile) -> List<CardId> {
     result.count_of(card) == if @has(card) and @spot(card).pile == pile { 1 } else { 0 }
   }
 
+  claim result.all_distinct(card => card)
+
   var cards = List<CardId>()
   for i, spot in @spots {
     if spot.pile == pile { cards.push(CardId(i)) }
@@ -168,9 +170,21 @@ pub fn Board.in_sight(self, pile: Pile) -> List<CardId?> {
   @cards_in(pile).map(card => if @spot(card).is_face_up { card } else { none })
 }
 
-// The players can tell this, since they know a pile's size and which seen cards are in it.
+// This goes by what the players know: the pile's size, and which of the seen cards are in it.
 pub fn Board.has_unseen_card(self, pile: Pile) -> Bool {
-  @cards_in(pile).any(card => not @seen.has(card))
+  claim result == any card in @cards_in(pile) { not @seen.has(card) }
+
+  seen_there = @seen.keys().filter(card => @spot(card).pile == pile)
+  size = @in_sight(pile).size
+  spec cards = @cards_in(pile)
+  proof pigeonhole(seen_there, card => card, cards)
+  if size > seen_there.size {
+    prove if every card in cards { @seen.has(card) } { cards.size <= seen_there.size } by {
+      pigeonhole(cards, card => card, seen_there)
+    }
+  }
+
+  size > seen_there.size
 }
 
 pub fn Board.turn_over(edit self, card: CardId) {

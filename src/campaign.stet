@@ -1,8 +1,10 @@
 // A whole campaign: its board, its history, and how much of that can be taken back.
 import bytes { Bytes }
+import unicode
 import ./board { Board, Choice, Rewind, Secret, all_have_options, keeps_choices, keeps_destroyed }
+import ./definitions { CardId, DeckId }
 import ./moves { Event, Move }
-import ./setup { Setup }
+import ./setup { PlayerId, Setup }
 
 // A move that was made, as the players were told of it.
 pub data Turn { events: List<Event>, is_revelation: Bool }
@@ -95,6 +97,17 @@ pub fn Campaign.play(edit self, move: Move) fails moves.Refusal uses nothing {
     (old @board).chosen.has(option) or (@history.last() is some(turn) and turn.is_revelation)
   }
 
+  claim if succeeds {
+    @history.last() is some(turn)
+      and turn.is_revelation == (@board.revelations > old @board.revelations)
+      and moves.searches(@setup.definitions, old @board, @board, move, turn.events)
+  }
+
+  // No search brings back a destroyed card, or takes one out of an envelope or a discard pile.
+  claim if move is :search(_, _, _) {
+    every i, spot in (old @board).spots { spot.pile is :deck(_) or @board.spots[i] == spot }
+  }
+
   before = copy @board
   events = moves.make(@setup.definitions, edit @board, move)
   turn = Turn { events, is_revelation: @board.revelations > before.revelations }
@@ -152,4 +165,23 @@ pub proof fn can_be_answered(campaign: Campaign, choice: Choice) {
   claim any option in campaign.setup.definitions.face(choice.source).options {
     moves.refusal(campaign.setup.definitions, campaign.board, :choose(option.name)) is none
   }
+}
+
+// Unless a choice waits, a search for a card that's in the deck is never refused. The publisher's
+// file gives no two cards one name.
+pub proof fn can_be_found(
+  campaign: Campaign,
+  player: PlayerId,
+  deck: DeckId,
+  card: CardId,
+  name: Str,
+) {
+  require campaign.board.waiting.is_empty()
+  require moves.lies_in(campaign.setup.definitions, campaign.board, card, deck, name)
+  require every other: CardId, printed in campaign.setup.definitions.cards {
+    other == card or unicode.name_key(printed.name) != unicode.name_key(name)
+  }
+
+  claim moves.refusal(campaign.setup.definitions, campaign.board, :search(player, deck, name))
+    is none
 }

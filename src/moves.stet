@@ -120,6 +120,47 @@ pub spec fn uncovers(
     }
 }
 
+// A search moves at most one card, which has that name, from that deck to that hand. Every other
+// card keeps its pile and its height, and stays face up or face down. It only finds nothing if the
+// card isn't there, and it's a revelation unless it finds a card that was face up.
+pub spec fn searches(
+  definitions: Definitions,
+  before: Board,
+  after: Board,
+  move: Move,
+  events: [Event],
+) -> Bool {
+  :search(player, deck, name) = move else return true
+  is_revelation = after.revelations > before.revelations
+  after.waiting == before.waiting
+    and identical(after.opened, before.opened)
+    and if events is [:searched_out(finder, card)] {
+      finder == player
+        and lies_in(definitions, before, card, deck, name)
+        and after.spot(card).pile == :hand(player)
+        and (every i, spot in before.spots { i == Int(card) or after.spots[i] == spot })
+        and is_revelation == not before.spot(card).is_face_up
+    } else {
+      events == [:searched_in_vain(deck)]
+        and (every card: CardId { not lies_in(definitions, before, card, deck, name) })
+        and after.spots == before.spots
+        and is_revelation
+    }
+}
+
+// The card has this name, and is in this deck.
+pub spec fn lies_in(
+  definitions: Definitions,
+  board: Board,
+  card: CardId,
+  deck: DeckId,
+  name: Str,
+) -> Bool {
+  board.has(card)
+    and board.spot(card).pile == :deck(deck)
+    and unicode.name_key(definitions.cards[card].name) == unicode.name_key(name)
+}
+
 pub type Refusal =
   | too_few_cards(DeckId, left: Size)
   | not_in_play(CardId)
@@ -206,6 +247,7 @@ pub fn make(definitions: Definitions, edit board: Board, move: Move) -> List<Eve
   claim if move.is_tidying() { board.revelations == old board.revelations }
   claim if succeeds { keeps_choices(old board, board, move.choices_answered()) }
   claim if succeeds { uncovers(definitions, old board, board, move, result) }
+  claim if succeeds { searches(definitions, old board, board, move, result) }
   claim if all_have_options(old board.waiting, definitions) {
     all_have_options(board.waiting, definitions)
   }
@@ -446,7 +488,9 @@ fn search(
   deck: DeckId,
   name: Str,
 ) -> List<Event> {
+  proved require board.is_sorted_out(definitions)
   claim is_fair(old board, board, result)
+  claim searches(definitions, old board, board, :search(player, deck, name), result)
 
   if definitions.find_card(board.cards_in(:deck(deck)), name) is some(card) {
     board.put(card, :hand(player))

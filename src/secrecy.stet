@@ -98,3 +98,15 @@ pub proof fn shown_faces_match(a: Campaign, b: Campaign, source: Source) {
     faces_agree(a.setup.definitions, b.setup.definitions, x, y)
   }
 }
+
+pub proof fn unseen_cards_match(a: Campaign, b: Campaign) {
+  require look_alike(a, b)
+  claim every pile: Pile {
+    if a.board.has_unseen_card(pile) returns x and b.board.has_unseen_card(pile) returns y {
+      x == y
+    }
+  } by {
+    prove a.board.seen.keys().filter(card => a.board.spot(card).pile == pile)
+      == b.board.seen.keys().filter(card => b.board.spot(card).pile == pile)
+  }
+}

@@ -71,7 +71,7 @@ fn Tabletop.in_deck(self, deck: DeckId, name: Str) -> CardId? {
 // The players can account for neither the card nor all of the deck.
 fn Tabletop.is_absence_news(self, deck: DeckId, name: Str) -> Bool {
   not @seen.any(card => @definitions.cards[card].name == name)
-    and @seen.count(card => @pile_of(card) == :deck(deck)) < @cards(:deck(deck)).size
+    and @cards(:deck(deck)).any(card => not @seen.has(card))
 }
 
 fn Tabletop.refusal(self, move: Move) -> Refusal? {

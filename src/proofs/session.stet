@@ -74,6 +74,18 @@ proof fn readings_agree(a: Campaign, b: Campaign, line: Str) {
       == theirs.find_where(envelope => unicode.name_key(envelope.name) == key)
   }
 
+  seen_names_agree(a, b)
+}
+
+proof fn seen_names_agree(a: Campaign, b: Campaign) {
+  require look_alike(a, b)
+  claim every name: Text {
+    if a.setup.definitions.find_card(a.board.seen.keys(), name) returns x
+        and b.setup.definitions.find_card(b.board.seen.keys(), name) returns y {
+      x == y
+    }
+  }
+
   prove every card in a.board.seen.keys() {
     a.setup.definitions.cards[card].name == b.setup.definitions.cards[card].name
   }
@@ -89,6 +101,7 @@ proof fn refusals_agree(a: Campaign, b: Campaign) {
     }
   }
 
+  search_refusals_agree(a, b)
   if a.board.waiting.first() is some(choice) {
     secrecy.shown_faces_match(a, b, choice.source)
     prove every name: Text {
@@ -98,4 +111,18 @@ proof fn refusals_agree(a: Campaign, b: Campaign) {
       }
     }
   }
+}
+
+proof fn search_refusals_agree(a: Campaign, b: Campaign) {
+  require look_alike(a, b)
+  claim every move: moves.Move {
+    if move is :search(_, _, _)
+        and moves.refusal(a.setup.definitions, a.board, move) returns x
+        and moves.refusal(b.setup.definitions, b.board, move) returns y {
+      x == y
+    }
+  }
+
+  seen_names_agree(a, b)
+  secrecy.unseen_cards_match(a, b)
 }
