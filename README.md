@@ -25,9 +25,13 @@ Then type one command on each line, such as these:
 restart shows it again. `undo` goes back as far as the last move that revealed something, even in a
 later sitting. There's no need to save, and any way of stopping is safe.
 
+`search PLAYER DECK CARD` takes a named card from a deck, even one that you haven't seen, without
+setting off its effects or options. Finding a face-down card can't be taken back. Nor can learning
+that a name isn't among a deck's unseen cards, so check your spelling.
+
 Some cards and letters have options. Drawing or opening one leaves that player a choice, and nobody
-can draw, peek or open until `choose OPTION` has answered it. You only learn an option's outcome by
-choosing it, and the first time, that can't be taken back.
+can draw, peek, search or open until `choose OPTION` has answered it. You only learn an option's
+outcome by choosing it, and the first time, that can't be taken back.
 
 Copying, decoding or limiting the size of a save is cheating that the program doesn't defend
 against. So is reading the publisher's file.
@@ -88,7 +92,7 @@ The proofs cover the calls that return, and take the standard library's file cal
 **Undo and repeats**
 - A move that reports a card which was face down, opens an envelope or shows a new outcome counts as
   a revelation. Naming the card that a choice is for doesn't count, since it doesn't say where that
-  is. A move that isn't a draw, a peek, an opening or a `choose` is never a revelation.
+  is. A move that isn't a draw, a peek, a search, an opening or a `choose` is never a revelation.
 - Undo works exactly when the last move isn't a revelation, and restores the campaign exactly, with
   its future shuffles and waiting choices. An `ok` that came in between stands.
 - Each revelation joins the list that a restart repeats, and the welcome has that list in it. Only a
@@ -100,6 +104,14 @@ The proofs cover the calls that return, and take the standard library's file cal
 - Waiting choices keep their order. No move but `choose` ends one, and that ends just the oldest.
 - Wherever the cards are, the oldest choice has an option that `choose` accepts by its name. That
   typing the name gets it there is only tested.
+
+**Searches**
+- A search moves at most one card, which has the name given, from that deck to that player's hand.
+  Every other card stays exactly where it lay, face up or face down, and no choice is left. So none
+  comes out of an envelope or a discard pile, and no destroyed card comes back.
+- Unless a choice waits, a card that's in the deck is found, if no other has its name. That a
+  publisher's file can't repeat a name is only tested.
+- A search that isn't refused is a revelation exactly when it finds a face-down card, or nothing.
 
 **Secrets**
 - Take two campaigns that look the same to the players, but have other shuffles, other unseen cards,
@@ -126,8 +138,9 @@ The proofs cover the calls that return, and take the standard library's file cal
   leave in a pile don't depend on their order. Random games are played at two tables with different
   secrets or differently packed cards, and all their words are compared.
 - What each move and effect does otherwise, which choices it leaves, which moves are refused, and
-  that a move only counts as a revelation if it turned a card over, opened an envelope or showed a
-  new outcome. Random games are compared with a plain model of paper cards.
+  that a move only counts as a revelation if it turned a card over, opened an envelope, showed a new
+  outcome or ruled a name out of a deck's unseen cards. Random games are compared with a plain model
+  of paper cards.
 - The wording itself, and that each reveal is shown and repeated with its whole text.
 - That shuffles are fair and follow from the whole secret, and that a save from an earlier build
   carries on with the same cards.
