@@ -34,7 +34,8 @@ can draw, peek, search or open until `choose OPTION` has answered it. You only l
 outcome by choosing it, and the first time, that can't be taken back.
 
 Copying, decoding or limiting the size of a save is cheating that the program doesn't defend
-against. So is reading the publisher's file.
+against. So is reading the publisher's file. A second campaign from that file has other shuffles,
+but the same letters, outcomes and ordered decks, so playing it spoils those.
 
 The exit code is 2 for a wrong command line, and 1 if a file or the output couldn't be read or
 written. A refused move is only a message.
@@ -77,57 +78,64 @@ card, and at least one option has to need nothing. Options' names need only diff
 or letter. campaigns/lighthouse.txt is a short game.
 
 ## What's proved
-The proofs cover the calls that return, and take the standard library's file calls on trust.
+The proofs don't rule out a crash or a hang, and they take the standard library's file calls on
+trust. That a typed line is read as the right move, and that the screen words the result correctly
+and in full, is only tested.
+
+A *revelation* is a move that can't be taken back. A card in a deck counts as *face up* if it was
+peeked at or returned since the last shuffle. A card is *seen* if it has ever been face up.
 
 **Saving**
 - In play, nothing is printed until the campaign, exactly as it stands, has been through a save that
   syncs. The one exception is the error message that ends a sitting.
-- A sitting starts from what's in the save, and the bytes of a save read back as the same campaign.
-  No save loses a revelation that the one before had.
+- Play starts from what's in the save, and a save reads back as the same campaign. No save loses a
+  revelation that the one before had.
 - `new` only saves after it has found that the folder has no save. No command removes a save.
 - `new` gives each campaign a secret of 32 fresh random bytes, and prints only that it's ready.
   Moves and undo use no clock or outside randomness, so the same campaign and move give the same
   cards.
 
 **Undo and repeats**
-- A move that reports a card which was face down, opens an envelope or shows a new outcome counts as
-  a revelation. Naming the card that a choice is for doesn't count, since it doesn't say where that
-  is. A move that isn't a draw, a peek, a search, an opening or a `choose` is never a revelation.
+- A move is a revelation if it shows a face-down card, opens an envelope or shows a new outcome.
+  Just naming the card that a choice is for doesn't count. Only `draw`, `peek`, `search`, `open` and
+  `choose` can be revelations.
 - Undo works exactly when the last move isn't a revelation, and restores the campaign exactly, with
   its future shuffles and waiting choices. An `ok` that came in between stands.
-- Each revelation joins the list that a restart repeats, and the welcome has that list in it. Only a
-  typed `ok` shortens it, so Ctrl-D and `quit` can't. A move is shown before the next line is read.
+- Each revelation joins a saved list of things to repeat. Only a typed `ok` shortens that list, so
+  Ctrl-D and `quit` can't. A move is answered before the next line is read. That a restart prints
+  the list is only tested.
 
 **Choices**
-- Only `choose` uncovers an outcome, which is that of the option named, on the oldest choice. Once
-  it's uncovered, neither that move nor the outcome is lost by any undo or later save.
+- Only `choose` uncovers an outcome, and only for the option that you name, on the oldest choice. No
+  undo or later save loses a newly uncovered outcome, or the move that chose it.
 - Waiting choices keep their order. No move but `choose` ends one, and that ends just the oldest.
-- Wherever the cards are, the oldest choice has an option that `choose` accepts by its name. That
-  typing the name gets it there is only tested.
+- Wherever the cards are, the oldest choice has an option that `choose` accepts.
 
 **Searches**
 - A search moves at most one card, which has the name given, from that deck to that player's hand.
-  Every other card stays exactly where it lay, face up or face down, and no choice is left. So none
-  comes out of an envelope or a discard pile, and no destroyed card comes back.
+  Every other card stays exactly where it lay, face up or face down. So no card comes out of an
+  envelope or a discard pile, and no destroyed card comes back. A search never adds a choice.
 - Unless a choice waits, a card that's in the deck is found, if no other has its name. That a
   publisher's file can't repeat a name is only tested.
-- A search that isn't refused is a revelation exactly when it finds a face-down card, or nothing.
+- Finding a face-down card is a revelation, and finding a face-up one isn't. A search that finds
+  nothing is either refused or a revelation. Just when it's refused is only tested.
 
 **Secrets**
-- Take two campaigns that look the same to the players, but have other shuffles, other unseen cards,
-  other things in their sealed envelopes and other outcomes for the options that haven't been
-  chosen. They have the same welcome and prompt, and they answer any line in the same words, unless
-  it makes a move in both. That covers every view and refusal. src/secrecy.stet says what looking
-  the same means. It takes as known a seen card's deck, text, effects and options, the chosen
-  outcomes, and the waiting choices. That the moves have shown them is only tested.
-- What a move reports names only cards that have been seen by its end, and is worded without any
-  secret. Effects and options do name the cards that they act on or need.
+- The welcome, the prompt, an undo, a refusal and views such as `table` give away no secret. Their
+  words are the same whatever the shuffles, the unseen cards, the contents of sealed envelopes and
+  the outcomes that haven't been chosen.
+- A move reports only cards that are seen by the end of the move, and putting that into words adds
+  no secret. A card's effects and options do name the cards that they act on or need.
+- Both rules count these as no secret: a seen card's deck, text, effects and options, an opened
+  letter, the chosen outcomes and the waiting choices. That players were really shown them is only
+  tested. src/secrecy.stet has the exact list.
 
 **Cards**
 - Every card is in exactly one pile, no card is added or dropped, and only undo moves a destroyed
   card. A card is never in another deck than its own, or in another deck's discard pile.
 - Opening an envelope puts each card that's in it in its own deck or the opener's hand, as printed.
-- A shuffle leaves the whole deck face down.
+  A shuffle leaves the whole deck face down. These two steps are proved by themselves. That a move
+  or an effect takes them, with the right envelope, player or deck, is only tested.
 - A card that has been seen stays seen, and an envelope stays open. A refused move changes nothing.
 
 ## What's only tested
