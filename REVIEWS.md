@@ -51,3 +51,58 @@ The worst is first. The examples start from a new campaign for Ann, from this fi
 6. **The cheating that README.md names works.** Putting back a copy of the save takes back a draw.
    Under a limit on file size, a draw fails without a trace. It needed 25 more bytes for a plain card
    and 36 for one that draws another, so a limit in between tells which is on top.
+
+## 2027-01-07, second review, at 662f0b7
+**Two small bugs, neither in saving, drawing or undo.**
+
+### Bugs
+1. **A comment can have a control character, which hides the next line and can spoil an outcome.**
+   It takes a file with mixed line endings, so it's unlikely. Here one line ends with a lone CR:
+
+       printf 'campaign C\ndeck gear\ncard door: Door\noption knock: Knock.\n> Nobody comes.\n' > f.txt
+       printf '# the bad one\roption force: Force it.\n> The butler did it.\n' >> f.txt
+
+   `check` and `new` should refuse line 6, since NOTES.md says that the file can't have control
+   characters, and a CR inside a `>` line is refused. Both accept it. `draw ann gear` then offers
+   only `knock`, and `choose knock` also prints `force`'s outcome, "The butler did it." A comment
+   with a vertical tab, U+0085 or U+2028 in place of the CR is accepted too.
+2. **A wrong player name exits with 1.** `new campaigns/lighthouse.txt game "Mary Ann"`, or
+   `… game Ann ann`, should exit with 2. README.md gives 2 for a wrong command line, as leaving out
+   the players does, and keeps 1 for a file or the output. The message is right. src/main.tests
+   expects the 1, so it may be README.md that should change.
+
+### What I tried, on the built program
+- 1,500 random campaigns (62,000 moves) against a model written for this review, comparing each
+  move's and refusal's exact words, how far undo goes, the table, and the repeats after a kill.
+- 400 more (15,000 moves) that were started by builds from before choices or searches, back to the
+  first one (02b280d), and upgraded in the middle of the game.
+- A kill, EIO, ENOSPC and EINTR at each real file call of a five-move sitting, 976 runs. Nothing
+  unsaved was shown, the save was always whole, and the restart left no stray file.
+- Six `new`s racing for one folder, 40 times, and ten `play`s at once. One `new` won each time, and
+  no draw was lost or doubled.
+- Non-blocking streams, and stopping and resuming. An `ok` typed ahead behind Ctrl-S or a full pipe
+  doesn't count. A pipe takes up to 1 MB before it's full, though, whether or not anyone reads it.
+- Searches for names with every assigned character of Unicode 14 that a name may have, and with
+  20,000 random stacks of accents. All were found.
+- 4,800 shuffles of four cards, which were even. A 50 MB line, and huge counts. With 2,000 cards,
+  1,000 shuffles and their undos took 10 ms each, and the save reached 4 MB.
+
+### For the owner to decide
+These are new, the worst first. The first review's six still stand.
+
+1. **A kill and `ls -la` can peek at a card without a trace.** Take a shuffled deck of
+   `card rope: Rope` and `card trap: Trap`, which has `then destroy this`. Send `draw ann gear`, and
+   kill the program within a millisecond. About half the time, that leaves a `.saving~` file in the
+   folder, which is 25 bytes longer than the save for the rope, and 32 for the trap. The restart
+   removes it and has no move in its history, so players can shuffle the trap away. The size
+   foretold the card 30 times out of 30. It takes a script, and is close to the cheating that
+   README.md names, but nothing is copied, decoded or limited. Should README.md name it too?
+2. **An envelope can scramble a story that's in order** (NOTES.md chooses this). With
+   `deck story in order` of three cards, and `card extra into story: Extra` in an envelope, opening
+   it and drawing gave the ending first in 10 campaigns of 40. Neither move can be undone. `check`
+   accepts the file. Should it warn the publisher?
+3. **A card's effects show the name of a sealed card** (README.md and NOTES.md name this). Peeking
+   at a card with `then discard guilty-butler` prints that name, though that card is in a locked
+   envelope. Should "Writing a campaign" tell publishers to choose names that spoil nothing?
+4. **`check` tells how many cards are sealed.** Its total includes them, so with one envelope, the
+   total less the decks on the `table` is that envelope's count, which no view gives away.
