@@ -54,6 +54,17 @@ test "check and new refuse a choice that can't be answered, and a repeated optio
   })
 }
 
+test "check and new refuse a comment that runs into the next line" with scenarios {
+  door = "campaign C\ndeck gear\ncard door: Door\noption knock: Knock.\n> Nobody comes.\n"
+    + "# the bad one\roption force: Force it.\n> The butler did it.\n"
+  command = each("check door.txt", "new door.txt game Ann")
+  on_machine(() => {
+    write_file("door.txt", door)
+    expect run_command(command) == failure("line 6: the line has a control character")
+    expect read_file_bytes("game/campaign.save") is none
+  })
+}
+
 test "new starts a campaign, but never over another" with scenarios {
   on_machine(() => {
     expect run_command("new lighthouse.txt game Ann Bo")
