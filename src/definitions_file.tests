@@ -136,6 +136,32 @@ test "a card or a letter whose options all need something is refused at its head
   ) fails Mistake { line_number: 5, problem: :no_free_option }
 }
 
+// An editor may show any of these as the end of a line.
+test "however a line ends, the file is read as it looks, or refused at that line" {
+  ending = each("\r\n", "\r", "\u{b}", "\u{c}", "\u{1e}", "\u{85}", "\u{2028}", "\u{2029}")
+  file = sample.utf8_lossy()
+  (lines, expected) = (file.lines(), parse(file))
+  for line_number in 1..lines.size {
+    changed = lines[..line_number].join("\n") + ending + lines[line_number..].join("\n")
+    read = parse(changed) catch mistake {
+      expect ending != "\r\n" and mistake == Mistake { line_number, problem: :unprintable }
+      continue
+    }
+
+    expect read == expected
+  }
+}
+
+test "a comment may have a tab, but no other control character" {
+  (char, rest) = (Char(u8(each(0..256))), each("", "more"))
+  file = "campaign T\n\t# a note{char}{rest}\r\n"
+  if char is '\t' | ' '..='~' | '\u{a0}'..='\u{ff}' {
+    expect parse(file) == parse("campaign T")
+  } else if char != '\n' {
+    expect parse(file) fails Mistake { line_number: 2, problem: :unprintable }
+  }
+}
+
 test "a damaged file is read or refused, and never panics" (position: u16, new_byte: u8?) {
   var file = copy sample
   at = Int(position) % file.size
