@@ -67,9 +67,10 @@
 - A card that hasn't been seen gets the same answer as one that doesn't exist, unless a search finds
   it.
 - A campaign keeps its own copy of the definitions, so later edits to the file don't reach it.
-- The publisher's file can't have control characters, or a tab inside a line. Any kind of space,
-  such as a no-break one, ends a name there. A name may have invisible characters, such as a soft
-  hyphen, and players then have to type or paste them too.
+- The publisher's file can't have control characters, line separators or marks that change the
+  direction of text, even in a comment. Only a comment may have a tab inside its line.
+- Any kind of space, such as a no-break one, ends a name in the publisher's file. A name may have
+  invisible characters, such as a soft hyphen, and players then have to type or paste them too.
 - An option may be named `this`, though a card may not.
 - Each player has a one-word name, and no two differ only in case.
 - One window plays a campaign at a time. Another waits 2 seconds, and then gives up.

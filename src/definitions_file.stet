@@ -69,7 +69,13 @@ fn meaningful_lines(file: Str) -> List<(Int, Str)> {
   var lines = List<(Int, Str)>()
   for index, untrimmed in file.trim_prefix("\u{feff}").lines() {
     line = unicode.trim(untrimmed)
-    if not line.is_empty() and not line.starts_with("#") { lines.push((index + 1, line)) }
+    if line.starts_with("#") {
+      // A control character, such as a lone carriage return, could hide a line in the comment.
+      comment = untrimmed[untrimmed.find_or_end('#')..]
+      at_line(index + 1, () => check_printable(comment.replace("\t", " ")))
+    } else if not line.is_empty() {
+      lines.push((index + 1, line))
+    }
   }
 
   lines
