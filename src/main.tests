@@ -65,6 +65,21 @@ test "check and new refuse a comment that runs into the next line" with scenario
   })
 }
 
+test "check and new refuse a soft hyphen in a card's name, but not elsewhere" with scenarios {
+  lamp = "campaign C\ndeck gear\ncard rope: Rope\ncard lamp\u{ad}oil: Lamp Oil\n"
+  fine = "campaign C\r\n# a\tnote on light\u{ad}houses\r\ndeck gear\r\n"
+    + "card log: Light\u{ad}house Log\r\n  > The keep\u{ad}er wrote it.\r\n"
+  command = each("check lamp.txt", "new lamp.txt game Ann")
+  on_machine(() => {
+    write_file("lamp.txt", lamp)
+    expect run_command(command) == failure("line 4: the card's name has an invisible character")
+    expect read_file_bytes("game/campaign.save") is none
+    write_file("fine.txt", fine)
+    expect run_command("check fine.txt")
+      == CommandResult { stdout: "C has 1 deck, 0 envelopes and 1 card.\n" }
+  })
+}
+
 test "new starts a campaign, but never over another" with scenarios {
   on_machine(() => {
     expect run_command("new lighthouse.txt game Ann Bo")
