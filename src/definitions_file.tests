@@ -59,6 +59,19 @@ test "any kind of space ends a name, or indents a line" {
     == parse("campaign T\ndeck d\ncard a: A\n> Text")
 }
 
+test "all but a card's name may have an invisible character" {
+  word = "a{each("\u{ad}", "\u{200b}", "\u{2060}", "\u{feff}")}b"
+  read = parse("""
+    campaign {word}
+    deck {word}
+    envelope {word}: {word}
+    card c into {word}: {word}
+      > {word}
+      option {word}: {word}
+    """)
+  expect read.cards[0].title == word and read.cards[0].face.lines == [word]
+}
+
 test "a mistake is reported with its line" {
   (lines, problem): (Str, Problem) = each(
     ("deck d\ncard a: \u{1b}[2J", :unprintable),

@@ -210,3 +210,25 @@ test "a card is searched out by typing its name as the publisher's file has it" 
   expect answer(new_folder(), edit campaign, "search ann d {name}")
     == "Ann searches the d deck and finds A [{name}].\n"
 }
+
+test "a card is found by its name as that looks, or else its line is refused" {
+  invisible = each("\u{ad}", "\u{200b}", "\u{2060}", "\u{feff}")
+  at = each(0..=3)
+  name = "oil"[..at] + invisible + "oil"[at..]
+  heading = each("card {name}", "card {name} into d", "card {name} for d")
+  file = if heading.ends_with(" d") {
+    "deck d\nenvelope e: E\n{heading}: Oil"
+  } else {
+    "envelope e: E\ndeck d\n{heading}: Oil"
+  }
+
+  setup = setup_of(file) catch mistake {
+    expect mistake.line_number == 4
+    return
+  }
+
+  var campaign = Campaign.new(setup, [1])
+  folder = new_folder()
+  for line in ["open ann e", "return oil top"] { _ = answer(folder, edit campaign, line) }
+  expect answer(folder, edit campaign, "search ann d oil").contains("finds Oil")
+}
