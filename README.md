@@ -61,6 +61,10 @@ written. A refused move is only a message.
 name is one word with no colon, in any case. Indentation doesn't matter. A card belongs to one deck,
 which is the one that it's under, or else the one after `for` or `into`.
 
+A card's name can't have a soft hyphen (U+00AD), U+200B, U+2060 or U+FEFF, which word processors
+leave unseen, though its title and text may. Other hard names, such as one with a Turkish İ, must be
+typed as written.
+
 The `then` lines happen in order when a card is drawn or an envelope is opened. They are
 `draw DECK`, `open ENVELOPE`, `discard CARD`, `destroy CARD`, `shuffle DECK` and `reshuffle DECK`,
 which shuffles the discards back in. CARD may be `this`.

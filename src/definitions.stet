@@ -83,6 +83,9 @@ pub data Card {
   face: Face = Face {},
 }
 
+// Word processors leave these in words, where players can neither see nor type them.
+pub fn is_invisible(char: Char) -> Bool { char is '\u{ad}' | '\u{200b}' | '\u{2060}' | '\u{feff}' }
+
 pub fn Definitions.find_card(self, among: [CardId], name: Str) -> CardId? {
   key = unicode.name_key(name)
   among.first_where(card => unicode.name_key(@cards[card].name) == key)

@@ -2,7 +2,7 @@
 import unicode
 import ./definitions {
   Card, CardId, Deck, DeckId, Definitions, Destination, Effect, Envelope, EnvelopeId, Face, Option,
-  Options, Sealed,
+  Options, Sealed, is_invisible,
 }
 
 pub data Mistake { line_number: Int, problem: Problem }
@@ -14,6 +14,7 @@ pub table Problem  | message: LogLine {
   unknown_line     | "expected a deck, an envelope, a card, an option, > TEXT or then EFFECT"
   repeated_name    | "that name is already taken"
   reserved_name    | "a card can't be named this"
+  invisible_name   | "the card's name has an invisible character"
   stray_card       | "a card has to follow a deck or an envelope"
   deck_card        | "in a deck, expected: card NAME: TITLE"
   envelope_card    | "in an envelope, expected: card NAME for DECK: TITLE, or into in place of for"
@@ -156,6 +157,7 @@ fn Reader.declare(edit self, statement: Statement) {
     :deck(deck) => @decks.add(deck.name)
     :envelope(envelope) => @envelopes.add(envelope.name)
     :card(heading) if is_this(heading.name) => fail Problem.reserved_name
+    :card(heading) if heading.name.chars.any(is_invisible) => fail Problem.invisible_name
     :card(heading) => @cards.add(heading.name)
     :option(_, _, _) | :text(_) | :effect(_, _) => {}
   }

@@ -606,6 +606,20 @@ test "a campaign from an earlier build carries on, with the same cards to come" 
   })
 }
 
+// Earlier builds started this campaign, with names that a file can no longer have, and saved Ann's
+// search for key, which found nothing.
+const attic_save: [u8] = embed "../test/golden/attic.save"
+
+test "a campaign from an earlier build plays on with the names that it has" with scenarios {
+  (name, title) = each(("lamp\u{ad}oil", "Lamp Oil"), ("big\u{a0}net", "Big Net"))
+  on_machine(() => {
+    write_file("game/campaign.save", attic_save)
+    label = "{title} [{name}]"
+    expect play("search ann gear {name}\ndiscard {name}")
+      .ends_with("Ann searches the gear deck and finds {label}.\n{label} is discarded.\n")
+  })
+}
+
 test "a second window is turned away until the first has died" with scenarios {
   with_game(() => {
     first = start_command("play game", has_terminal: true)

@@ -205,14 +205,14 @@ test "an option is answered by typing its name as the waiting line prints it" {
 }
 
 test "a card is searched out by typing its name as the publisher's file has it" {
-  name = each("Été", "E\u{301}te\u{301}", "İPEK", "ΟΔΟΣ", "Straße", "it´s", "so\u{ad}ft", "ok")
+  name = each("Été", "E\u{301}te\u{301}", "İPEK", "ΟΔΟΣ", "Straße", "it´s", "ok")
   var campaign = Campaign.new(setup_of("deck d\ncard {name}: A"), [1])
   expect answer(new_folder(), edit campaign, "search ann d {name}")
     == "Ann searches the d deck and finds A [{name}].\n"
 }
 
 test "a card is found by its name as that looks, or else its line is refused" {
-  invisible = each("\u{ad}", "\u{200b}", "\u{2060}", "\u{feff}")
+  invisible = each("", "\u{ad}", "\u{200b}", "\u{2060}", "\u{feff}")
   at = each(0..=3)
   name = "oil"[..at] + invisible + "oil"[at..]
   heading = each("card {name}", "card {name} into d", "card {name} for d")
@@ -223,7 +223,7 @@ test "a card is found by its name as that looks, or else its line is refused" {
   }
 
   setup = setup_of(file) catch mistake {
-    expect mistake.line_number == 4
+    expect invisible != "" and mistake.line_number == 4
     return
   }
 
