@@ -559,6 +559,55 @@ test "cards are searched for, taken back and repeated, over five sittings" with 
   })
 }
 
+const loft = """
+  campaign The Loft
+  deck gear in order
+  card rope: Rope
+  card horn: Foghorn
+    > Something always answers.
+  card oil: Lamp Oil
+  card axe: Axe
+  deck road in order
+  card ford: The Ford
+  envelope note: Open at dusk.
+  card key into gear: Gate Key
+  envelope box: Open at dawn.
+  card flare for gear: Flare
+  """
+
+const loft_welcome = "The Loft. Type help for the commands.\n"
+
+fn in_the_loft(scene: fn()) {
+  on_machine(() => {
+    write_file("loft.txt", loft)
+    expect run_command("new loft.txt game Ann Bo")
+      == CommandResult { stdout: "The Loft is shuffled and ready to play.\n" }
+    scene()
+  })
+}
+
+const bracketed_lines = "draw ann gear\ndestroy [rope]\nundo\ngive [Rope] bo\ncard [horn]\n"
+  + "search ann gear [horn]\ncard [horn]\nsearch bo gear [rope]\nok\n"
+
+test "a card's name can be typed in its brackets" with scenarios {
+  in_the_loft(() => {
+    expect play(bracketed_lines) == """
+      {loft_welcome}Ann draws Rope [rope].
+      Rope [rope] is destroyed.
+      Taken back: Rope [rope] is destroyed.
+      Bo takes Rope [rope].
+      You haven't seen a card by that name. A card's name is in [brackets].
+      Ann searches the gear deck and finds Foghorn [horn].
+        | Something always answers.
+      Foghorn [horn] is in Ann's hand.
+        | Something always answers.
+      The gear deck has no card by that name.
+      Noted. Nothing so far will be repeated.
+
+      """
+  })
+}
+
 test "a search that rules out a hidden card stops undo and is repeated, whatever the name was"
     with scenarios {
   name = each("key", "ferry", "zebra")  // In the envelope, in another deck, and nowhere.
