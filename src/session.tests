@@ -232,3 +232,15 @@ test "a card is found by its name as that looks, or else its line is refused" {
   for line in ["open ann e", "return oil top"] { _ = answer(folder, edit campaign, line) }
   expect answer(folder, edit campaign, "search ann d oil").contains("finds Oil")
 }
+
+test "every command that takes a card knows it by the name that's printed" {
+  verb = each(requests.Verb.all.filter(verb => verb.operands.contains("CARD")))
+  name = each("horn", "Été", "İPEK", "[odd]", "[half", "half]", "[]", "a[1]")
+  var campaign = Campaign.new(setup_of("deck d\ncard {name}: Title"), [1])
+  folder = new_folder()
+  first = answer(folder, edit campaign, if verb is :search { "peek d" } else { "draw ann d" })
+  label = first[first.find_or_end('T')..].trim_suffix(".\n")
+  operands = verb.operands.replace("PLAYER", "bo").replace("DECK", "d").replace("|bottom", "")
+  line = "{verb.word} {operands.replace("CARD", label.trim_prefix("Title "))}"
+  expect answer(folder, edit campaign, line).contains(label)
+}
