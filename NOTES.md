@@ -6,6 +6,8 @@
    try names for free, against rule 7. So where it's news, it's a revelation, as described below.
 2. Should the history and the repeats say which name such a search was for? Today they have just the
    ticket's line, "The gear deck has no card by that name."
+3. Should `check` refuse a card whose own name is in brackets, as in `card [odd]: Odd`? One pair is
+   always ignored, so players have to type it as it's printed, `[[odd]]`, and `[odd]` means `odd`.
 
 ## Rules that must always hold
 1. We're never shown anything that hasn't been saved, with all of its consequences.

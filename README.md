@@ -29,6 +29,10 @@ later sitting. There's no need to save, and any way of stopping is safe.
 setting off its effects or options. Finding a face-down card can't be taken back. Nor can learning
 that a name isn't among a deck's unseen cards, so check your spelling.
 
+A card is printed as its title and its name, as in `Foghorn [horn]`. Wherever a command takes a
+CARD, type `horn` or `[horn]`. A search goes by the name and never the title, so `foghorn` finds
+nothing.
+
 Some cards and letters have options. Drawing or opening one leaves that player a choice, and nobody
 can draw, peek, search or open until `choose OPTION` has answered it. You only learn an option's
 outcome by choosing it, and the first time, that can't be taken back.
@@ -61,9 +65,10 @@ written. A refused move is only a message.
 name is one word with no colon, in any case. Indentation doesn't matter. A card belongs to one deck,
 which is the one that it's under, or else the one after `for` or `into`.
 
-A card's name can't have a soft hyphen (U+00AD), U+200B, U+2060 or U+FEFF, which word processors
-leave unseen, though its title and text may. Other hard names, such as one with a Turkish İ, must be
-typed as written.
+Print any name that players must search for, as in `> Search the gear deck for [horn].` They can't
+find a card by its title. A card's name can't have a soft hyphen (U+00AD), U+200B, U+2060 or U+FEFF,
+which word processors leave unseen, though its title and text may. Other hard names, such as one
+with a Turkish İ, must be typed as written.
 
 The `then` lines happen in order when a card is drawn or an envelope is opened. They are
 `draw DECK`, `open ENVELOPE`, `discard CARD`, `destroy CARD`, `shuffle DECK` and `reshuffle DECK`,

@@ -60,7 +60,7 @@ pub fn parse(campaign: Campaign, line: Str) -> Request fails Misreading {
     (:peek, [deck]) => :move(:peek(find_deck(campaign, deck), 1))
     (:peek, [deck, count]) => :move(:peek(find_deck(campaign, deck), parse_count(count)))
     (:search, [player, deck, name]) =>
-      :move(:search(find_player(campaign, player), find_deck(campaign, deck), name))
+      :move(:search(find_player(campaign, player), find_deck(campaign, deck), card_name(name)))
     (:discard, [card]) => :move(:discard(find_card(campaign, card)))
     (:give, [card, player]) =>
       :move(:give(find_card(campaign, card), find_player(campaign, player)))
@@ -112,5 +112,11 @@ fn find_card(campaign: Campaign, word: Str) -> CardId {
   claim if succeeds { campaign.board.seen.has(result) }
 
   seen = campaign.board.seen.keys()
-  campaign.setup.definitions.find_card(seen, word) else fail Misreading.unseen_card
+  campaign.setup.definitions.find_card(seen, card_name(word)) else fail Misreading.unseen_card
+}
+
+// A card's name is printed in brackets, so players may type it that way.
+fn card_name(word: Str) -> Str {
+  name = unicode.trim(word)
+  unicode.trim(name.strip_prefix("[")?.strip_suffix("]") else name)
 }

@@ -25,6 +25,12 @@ expect request("reshuffle d") == :move(:reshuffle(deck))
 expect request("choose SWIM") == :move(:choose("swim"))
 expect request("Search BO D A") == :move(:search(bo, deck, "a"))
 expect request("search bo d zebra") == :move(:search(bo, deck, "zebra"))
+
+expect request("search bo d {each("[a]", "\u{a0}[a]", "[a\u{a0}]")}")
+  == :move(:search(bo, deck, "a"))
+
+expect request("search bo d [[a]]") == :move(:search(bo, deck, "[a]"))
+expect request("choose [a]") == :move(:choose("[a]"))
 expect request("undo") == :undo
 expect request(" OK ") == :confirm
 expect request("table") == :look(:overview)
@@ -45,6 +51,7 @@ expect request("peek d {each("0", "-1", "x", "99999999999999999999")}") fails :b
 expect request(each("draw cy d", "search cy d a")) fails :unknown_player
 expect request(each("shuffle e", "search bo e a")) fails :unknown_deck
 expect request("open ann d") fails :unknown_envelope
+expect request("card {each("[a", "a]", "[[a]]", "[]", "[b]")}") fails :unseen_card
 
 test "a card that hasn't been seen can't be told from one that doesn't exist" {
   expect request("{each("card", "discard", "destroy")} {each("b", "zebra")}") fails :unseen_card
