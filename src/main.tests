@@ -608,6 +608,17 @@ test "a card's name can be typed in its brackets" with scenarios {
   })
 }
 
+test "a search for a word that could never be a name leaves no trace" with scenarios {
+  word = each("oil:", "oil\u{1b}[D", "this", "[]", "lamp\u{ad}oil")
+  in_the_loft(() => {
+    _ = play("draw ann gear\nok\ndestroy rope")
+    saved = read_file_bytes("game/campaign.save")
+    expect play("search bo gear {word}").ends_with("is destroyed.\n{not_in_gear}")
+    expect read_file_bytes("game/campaign.save") == saved
+    expect play("undo").ends_with("Taken back: Rope [rope] is destroyed.\n")
+  })
+}
+
 test "a search that rules out a hidden card stops undo and is repeated, whatever the name was"
     with scenarios {
   name = each("key", "ferry", "zebra")  // In the envelope, in another deck, and nowhere.
