@@ -244,3 +244,34 @@ test "every command that takes a card knows it by the name that's printed" {
   line = "{verb.word} {operands.replace("CARD", label.trim_prefix("Title "))}"
   expect answer(folder, edit campaign, line).contains(label)
 }
+
+// The name is put in brackets, so that any which it has of its own are kept.
+fn expect_news_only_if_possible(name: Str) {
+  var campaign = Campaign.new(setup_of("deck d\ncard rope: Rope"), [1])
+  before = copy campaign
+  _ = answer(new_folder(), edit campaign, "search ann d [{name}]")
+  if can_name_a_card(name) {
+    expect has_revealed(before, campaign)
+  } else {
+    expect campaign == before
+  }
+}
+
+fn can_name_a_card(name: Str) -> Bool {
+  setup = setup_of("deck d\ncard {name}: Title") catch _ { return false }
+  setup.definitions.cards[0].name == name
+}
+
+test "a miss stops undo just if a publisher could have used that name" (name: Text) {
+  expect_news_only_if_possible("a{name}b")
+}
+
+test "a miss goes by the file's rules for control characters, spaces and reserved words" {
+  for (first, last) in [(0, 0xff), (0x2000, 0x206f), (0xfeff, 0xfeff)] {
+    for code in first..=last {
+      expect_news_only_if_possible("a{Char.of(u32(code)) else panic("it's in range")}b")
+    }
+  }
+
+  for name in ["", "this", "THIS", "thistle", "[this]", "[]"] { expect_news_only_if_possible(name) }
+}
