@@ -40,9 +40,13 @@
 - Except by a search, players can only move a named card that's in a hand or a discard pile.
 - A search looks in the deck alone, and not in its discards. It doesn't shuffle the deck, whose known
   cards stay known.
-- A search that finds nothing is a revelation if no card by that name has been seen and the deck has
-  a card that hasn't been seen. It's then saved, listed and repeated like any other, even if it was
-  tried before. Otherwise the table already tells the answer, so it's refused, in the same words.
+- A search that finds nothing is a revelation if a card could have that name, no card by that name
+  has been seen and the deck has a card that hasn't been seen. It's then saved, listed and repeated
+  like any other, even if it was tried before. Otherwise the players already know the answer, so
+  it's refused, in the same words.
+- No card could be named `this`, or have an empty name, or one with a colon, a control character, a
+  space or an invisible character that `check` refuses. Those last two are possible in a campaign
+  that an earlier build started, so there such a miss can be a revelation.
 - A draw or a peek of more cards than the deck has is refused. Discards never go back by themselves.
 - Effects never refuse a move. A draw from an empty deck says so. Opening an open envelope,
   discarding a card that's in no hand and destroying a destroyed card do nothing.

@@ -16,6 +16,8 @@ pub data Definitions {
   decks: List<Deck> = [],
   envelopes: List<Envelope> = [],
   cards: List<Card> = [],
+  // No card's name has a space or an invisible character. Earlier builds let those through.
+  has_plain_names: Bool = false,
 }
 
 pub data Deck { name: Text, starts_shuffled: Bool }
@@ -82,6 +84,18 @@ pub data Card {
   sealed: Sealed? = none,
   face: Face = Face {},
 }
+
+// A card could have this name. That goes by the file's rules, since the cards are a secret.
+pub fn Definitions.allows_name(self, name: Str) -> Bool {
+  if name.is_empty() or is_this(name) { return false }
+  if @has_plain_names and name.chars.any(char => char.is_space() or is_invisible(char)) {
+    return false
+  }
+
+  not name.chars.any(char => char == ':' or char.is_unsafe_to_print())
+}
+
+pub fn is_this(name: Str) -> Bool { unicode.name_key(name) == "this" }
 
 // Word processors leave these in words, where players can neither see nor type them.
 pub fn is_invisible(char: Char) -> Bool { char is '\u{ad}' | '\u{200b}' | '\u{2060}' | '\u{feff}' }

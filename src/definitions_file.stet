@@ -2,7 +2,7 @@
 import unicode
 import ./definitions {
   Card, CardId, Deck, DeckId, Definitions, Destination, Effect, Envelope, EnvelopeId, Face, Option,
-  Options, Sealed, is_invisible,
+  Options, Sealed, is_invisible, is_this,
 }
 
 pub data Mistake { line_number: Int, problem: Problem }
@@ -44,7 +44,7 @@ pub fn parse(file: Str) -> Definitions fails Mistake {
   title = at_line(title_line_number, () => parse_title(title_line))
 
   // The names come first, so that an effect can mention what's further down.
-  var reader = Reader { definitions: Definitions { title } }
+  var reader = Reader { definitions: Definitions { title, has_plain_names: true } }
   var statements = List<(Int, Statement)>()
   for (line_number, line) in lines[1..] {
     statement = at_line(line_number, () => parse_statement(line))
@@ -252,5 +252,3 @@ fn Reader.card_named(self, name: Str) -> CardId {
   if is_this(name) { return @card else fail Problem.unknown_card }
   CardId(@cards.number(name, :unknown_card))
 }
-
-fn is_this(name: Str) -> Bool { unicode.name_key(name) == "this" }

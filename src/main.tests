@@ -680,6 +680,15 @@ test "a campaign from an earlier build plays on with the names that it has" with
   })
 }
 
+test "a colon or a control character is no name in an earlier campaign either" with scenarios {
+  word = each("oil:", "oil\u{1b}[D")
+  on_machine(() => {
+    write_file("game/campaign.save", attic_save)
+    expect play("shuffle gear\nsearch ann gear {word}\nundo")
+      .ends_with("{not_in_gear}Taken back: The gear deck is shuffled.\n")
+  })
+}
+
 test "a second window is turned away until the first has died" with scenarios {
   with_game(() => {
     first = start_command("play game", has_terminal: true)

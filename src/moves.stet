@@ -233,7 +233,7 @@ fn may_be_in(definitions: Definitions, board: Board, deck: DeckId, name: Str) ->
   if definitions.find_card(board.seen.keys(), name) is some(card) {
     board.spot(card).pile == :deck(deck)
   } else {
-    board.has_unseen_card(:deck(deck))
+    definitions.allows_name(name) and board.has_unseen_card(:deck(deck))
   }
 }
 

@@ -35,6 +35,7 @@ spec fn boards_look_alike(a: Board, b: Board) -> Bool {
 
 spec fn outsides_agree(a: Definitions, b: Definitions) -> Bool {
   a.title == b.title
+    and a.has_plain_names == b.has_plain_names
     and a.decks.size == b.decks.size
     and (every i, deck in a.decks { deck.name == b.decks[i].name })
     and a.envelopes.size == b.envelopes.size
