@@ -608,6 +608,14 @@ test "a card's name can be typed in its brackets" with scenarios {
   })
 }
 
+test "a miss that was made before, even in another sitting, doesn't stop undo" with scenarios {
+  in_the_loft(() => {
+    _ = play("draw ann gear\nsearch ann gear key\nok")
+    expect play("destroy rope\nsearch {each("ann gear key", "bo gear [KEY]")}\nundo")
+      .ends_with("is destroyed.\n{not_in_gear}Taken back: Rope [rope] is destroyed.\n")
+  })
+}
+
 test "a search for a word that could never be a name leaves no trace" with scenarios {
   word = each("oil:", "oil\u{1b}[D", "this", "[]", "lamp\u{ad}oil")
   in_the_loft(() => {
