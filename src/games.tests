@@ -90,7 +90,7 @@ pub fn random_move(edit rng: Rng, board: Board) -> Move {
   (player, deck) = (PlayerId(rng.below(2)), random_deck(edit rng))
   card = rng.choice(board.seen.keys()) else return :draw(player, deck, 1)
   count = if rng.chance(0.7) { 1 } else { rng.between(2, 5) }
-  match rng.below(16) {
+  match rng.below(19) {
     0..=2 => :draw(player, deck, count)
     3 | 4 => :peek(deck, count)
     5 | 6 => :discard(card)
@@ -101,6 +101,8 @@ pub fn random_move(edit rng: Rng, board: Board) -> Move {
     12 => :reshuffle(deck)
     13 => :search(player, deck, "c{Int(card)}")
     14 => :search(player, deck, "c{rng.below(card_count + 6)}")
+    // These few names come up again and again. The last is no card's.
+    15..=17 => :search(player, deck, "c{rng.between(card_count - 2, card_count)}")
     else => :open(player, random_envelope(edit rng))
   }
 }

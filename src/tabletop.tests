@@ -16,9 +16,10 @@ type Tabletop {
   opened: Set<EnvelopeId> = Set(),
   queue: List<Choice> = [],
   chosen: Set<OptionId> = Set(),
+  missed: Map<DeckId, List<Text>> = Map(),  // Since an envelope last added cards to that deck.
   unsettled: Set<DeckId> = Set(),  // These were just shuffled, and may be in any order.
   // The rest is about the latest move.
-  draws: List<CardId> = [],        // What the program drew, which settles the top of such a deck.
+  draws: List<CardId> = [],  // What the program drew, which settles the top of such a deck.
   events: List<Event> = [],
   is_news: Bool = false,
 }
@@ -71,6 +72,7 @@ fn Tabletop.in_deck(self, deck: DeckId, name: Str) -> CardId? {
 // The players can account for neither the card nor all of the deck.
 fn Tabletop.is_absence_news(self, deck: DeckId, name: Str) -> Bool {
   not @seen.any(card => @definitions.cards[card].name == name)
+    and not (@missed.get(deck) else []).has(name)
     and @cards(:deck(deck)).any(card => not @seen.has(card))
 }
 
@@ -122,6 +124,7 @@ fn Tabletop.play(edit self, move: Move, take draws: List<CardId>) {
       @lay(card, :hand(player), :searched_out(player, card))
     } else {
       (@events, @is_news) = ([:searched_in_vain(deck)], true)
+      @missed.get_or_insert(deck, []).push(name)
     }
   }
 }
@@ -193,6 +196,7 @@ fn Tabletop.open(edit self, player: PlayerId, envelope: EnvelopeId) {
     deck = @home(first)
     cards = @cards(:envelope(envelope)).filter(card => @home(card) == deck)
     @mix(cards, deck, :added(deck, cards.size))
+    @missed[deck] = []
   }
 }
 
