@@ -1,12 +1,9 @@
 # Notes
 
 ## Open questions
-1. Should a search that finds nothing stop undo? The ticket only says that no card moves. But "no
-   Gate Key in this deck" can be news about the hidden cards, and if it were a refusal, players could
-   try names for free, against rule 7. So where it's news, it's a revelation, as described below.
-2. Should the history and the repeats say which name such a search was for? Today they have just the
+1. Should the history and the repeats say which name such a search was for? Today they have just the
    ticket's line, "The gear deck has no card by that name."
-3. Should `check` refuse a card whose own name is in brackets, as in `card [odd]: Odd`? One pair is
+2. Should `check` refuse a card whose own name is in brackets, as in `card [odd]: Odd`? One pair is
    always ignored, so players have to type it as it's printed, `[[odd]]`, and `[odd]` means `odd`.
 
 ## Rules that must always hold
@@ -25,6 +22,9 @@
     that left it.
 12. A search moves only the card that we named, and leaves the others in their order.
 13. A search never brings back a destroyed card, or takes one out of a sealed envelope.
+14. Trying names never tells us anything about the hidden cards without stopping undo.
+15. A miss, which is a search that finds nothing, never stops undo if it only repeats what an earlier
+    one told us.
 
 ## Other rules
 - Cards that have left play forever are in one more discard pile, "destroyed", from which no move
@@ -40,10 +40,10 @@
 - Except by a search, players can only move a named card that's in a hand or a discard pile.
 - A search looks in the deck alone, and not in its discards. It doesn't shuffle the deck, whose known
   cards stay known.
-- A search that finds nothing is a revelation if a card could have that name, no card by that name
-  has been seen and the deck has a card that hasn't been seen. It's then saved, listed and repeated
-  like any other, even if it was tried before. Otherwise the players already know the answer, so
-  it's refused, in the same words.
+- A miss is a revelation if a card could have that name, no card by that name has been seen, the
+  deck has a card that hasn't been seen, and nobody has missed that name there since an envelope
+  last added cards to it. Otherwise the players already know the answer, so it's refused, in the
+  same words.
 - No card could be named `this`, or have an empty name, or one with a colon, a control character, a
   space or an invisible character that `check` refuses. Those last two are possible in a campaign
   that an earlier build started, so there such a miss can be a revelation.

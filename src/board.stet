@@ -2,6 +2,7 @@
 import bytes { Bytes }
 import random
 import sha256
+import unicode
 import ./definitions { Card, CardId, DeckId, Definitions, EnvelopeId, OptionId, Source }
 import ./setup { PlayerId }
 
@@ -23,6 +24,11 @@ pub data Spot {
 // A player has to pick one of the options on a card or a letter.
 pub data Choice { player: PlayerId, source: Source }
 
+// A search has shown that none of this deck's unseen cards has a name with this key.
+pub data Miss { deck: DeckId, key: Text }
+
+pub fn Miss.new(deck: DeckId, name: Str) -> Miss { Miss { deck, key: unicode.name_key(name) } }
+
 // Every shuffle of a campaign follows from these random bytes, so it's the same after a restart.
 pub type Secret = List<u8>
 
@@ -32,9 +38,10 @@ pub type Board {
   pub readonly opened: Set<EnvelopeId> = Set(),
   pub readonly waiting: List<Choice> = [],     // The oldest is first.
   pub readonly chosen: Set<OptionId> = Set(),  // The players have seen these options' outcomes.
-  // How many times a card has been turned over, an envelope opened, a new outcome shown or a card
-  // ruled out of a deck. A card that was seen before counts again after a shuffle, since its place
-  // in the deck is news.
+  pub readonly misses: Set<Miss> = Set(),
+  // How many times a card has been turned over, an envelope opened, a new outcome shown or a deck's
+  // misses changed. A card that was seen before counts again after a shuffle, since its place in
+  // the deck is news.
   pub readonly revelations: Int = 0,
   next_height: Int,  // Every height is nearer to 0 than this.
   shuffles: Int = 0,
@@ -86,6 +93,7 @@ pub spec fn shows_nothing_new(before: Board, after: Board) -> Bool {
   identical(after.seen, before.seen)
     and identical(after.opened, before.opened)
     and identical(after.chosen, before.chosen)
+    and identical(after.misses, before.misses)
     and every i in 0..before.spots.size {
       if after.spots[i].is_face_up { before.spots[i].is_face_up }
     }
@@ -200,7 +208,16 @@ pub fn Board.break_seal(edit self, envelope: EnvelopeId) {
 }
 
 // The players learn that a card isn't among the unseen ones in a deck.
-pub fn Board.rule_out(edit self) { @revelations += 1 }
+pub fn Board.rule_out(edit self, take miss: Miss) {
+  @misses.add(miss)
+  @revelations += 1
+}
+
+// The players learn that a deck is gaining unseen cards, which may have any name.
+pub fn Board.forget_misses(edit self, deck: DeckId) {
+  @misses.retain(miss => miss.deck != deck)
+  @revelations += 1
+}
 
 pub fn Board.ask(edit self, choice: Choice) {
   proved require is_shown(choice.source, @seen, @opened)

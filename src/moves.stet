@@ -1,6 +1,8 @@
 // The moves that players can make, and what each does to the board.
 import unicode
-import ./board { Board, Choice, End, Pile, all_have_options, can_follow, is_shown, keeps_choices }
+import ./board {
+  Board, Choice, End, Miss, Pile, all_have_options, can_follow, is_shown, keeps_choices,
+}
 import ./definitions { Card, CardId, DeckId, Definitions, Effect, EnvelopeId, OptionId }
 import ./setup { PlayerId }
 
@@ -233,7 +235,9 @@ fn may_be_in(definitions: Definitions, board: Board, deck: DeckId, name: Str) ->
   if definitions.find_card(board.seen.keys(), name) is some(card) {
     board.spot(card).pile == :deck(deck)
   } else {
-    definitions.allows_name(name) and board.has_unseen_card(:deck(deck))
+    definitions.allows_name(name)
+      and not board.misses.has(Miss(deck, name))
+      and board.has_unseen_card(:deck(deck))
   }
 }
 
@@ -452,6 +456,7 @@ fn open(
           and definitions.cards[card].deck == deck)
     }
 
+    board.forget_misses(deck)
     board.shuffle_in(cards, deck)
     events.push(:added(deck, cards.size))
   }
@@ -496,7 +501,7 @@ fn search(
     board.put(card, :hand(player))
     [:searched_out(player, card)]
   } else {
-    board.rule_out()
+    board.rule_out(Miss(deck, name))
     [:searched_in_vain(deck)]
   }
 }

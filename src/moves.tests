@@ -259,3 +259,29 @@ test "a search for an unseen name is refused if the deck has only seen cards, or
   if each(true, false) { _ = game.make(:shuffle(deck)) }
   expect game.make(:search(bo, deck, each("b", "c", "zebra"))) fails :not_in_deck(_)
 }
+
+test "a miss is news once, until an envelope adds cards to that deck" {
+  var game = Game("{scattered}\nenvelope other: O\ncard f into e: F\ncard g for d: G")
+  _ = game.make(:search(bo, deck, "c"))
+  _ = game.make(:search(bo, deck, "g"))
+  for move in [Move.shuffle(deck), :search(bo, DeckId(1), "c"), :open(bo, EnvelopeId(1))] {
+    _ = game.make(move)
+    expect game.make(:search(ann, deck, "C")) fails :not_in_deck(_)
+  }
+
+  // A card that has been seen can still be put in the deck, and found there.
+  g = CardId(4)
+  _ = game.make(:discard(g))
+  _ = game.make(:reshuffle(deck))
+  expect game.make(:search(ann, deck, "g")) == [:searched_out(ann, g)]
+  expect game.make(:search(ann, deck, "c")) fails :not_in_deck(_)
+  _ = game.make(:open(bo, letter))
+  expect game.make(:search(ann, deck, "c")) == [:searched_out(ann, c)]
+}
+
+test "a miss covers every way of writing the name" {
+  var game = Game(scattered)
+  (first, second) = each(("été", "E\u{301}TE\u{301}"), ("straße", "STRASSE"))
+  _ = game.make(:search(bo, deck, first))
+  expect game.make(:search(bo, deck, second)) fails :not_in_deck(_)
+}

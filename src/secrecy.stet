@@ -24,6 +24,7 @@ spec fn boards_look_alike(a: Board, b: Board) -> Bool {
   identical(a.seen, b.seen)
     and identical(a.opened, b.opened)
     and identical(a.chosen, b.chosen)
+    and identical(a.misses, b.misses)
     and a.waiting == b.waiting
     and (every card in a.seen {
       a.has(card) and b.has(card) and a.spot(card).pile == b.spot(card).pile
