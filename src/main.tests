@@ -608,6 +608,75 @@ test "a card's name can be typed in its brackets" with scenarios {
   })
 }
 
+test "misses are named, repeated, remembered and forgotten, over three sittings" with scenarios {
+  in_the_loft(() => {
+    _ = play(bracketed_lines)
+    expect play(
+      "search bo gear KEY\nsearch ann gear [gull]\ndestroy rope\nsearch ann gear key\n"
+        + "search bo gear gull\nsearch bo gear oil:\nsearch bo gear oil\u{1b}[D\nundo\n"
+    ) == """
+      {loft_welcome}Your last move was number 3: Ann searches the gear deck and finds Foghorn [horn].
+      Bo searches the gear deck and finds no card named key.
+      Ann searches the gear deck and finds no card named gull.
+      Rope [rope] is destroyed.
+      {not_in_gear.repeat(4)}Taken back: Rope [rope] is destroyed.
+
+      """
+    expect play(
+      "ok\nshuffle gear\nsearch ann gear gull\nundo\nsearch ann road gull\nundo\nok\nhistory\n"
+    ) == """
+      {loft_welcome}{missed}Bo searches the gear deck and finds no card named key.
+      Ann searches the gear deck and finds no card named gull.
+      Your last move was number 5: Ann searches the gear deck and finds no card named gull.
+      Noted. Nothing so far will be repeated.
+      The gear deck is shuffled.
+      The gear deck has no card by that name.
+      Taken back: The gear deck is shuffled.
+      Ann searches the road deck and finds no card named gull.
+      The last move revealed something, so it can't be taken back.
+      Noted. Nothing so far will be repeated.
+         1* Ann draws Rope [rope].
+         2  Bo takes Rope [rope].
+         3* Ann searches the gear deck and finds Foghorn [horn].
+         4* Bo searches the gear deck and finds no card named key.
+         5* Ann searches the gear deck and finds no card named gull.
+         6* Ann searches the road deck and finds no card named gull.
+      A * marks a revelation. You can take back 0 moves.
+
+      """
+    expect play(
+      "search bo gear flare\nopen bo box\nsearch bo gear gull\nreturn flare bottom\n"
+        + "search ann gear flare\nopen ann note\nsearch ann road gull\nsearch ann gear gull\n"
+        + "discard horn\nsearch bo gear gull\nundo\nsearch bo gear key\nok\ntable\n"
+    ) == """
+      {loft_welcome}Your last move was number 6: Ann searches the road deck and finds no card named gull.
+      Bo searches the gear deck and finds no card named flare.
+      Bo opens the box envelope.
+      Bo finds Flare [flare], which belongs to the gear deck.
+      The gear deck has no card by that name.
+      Flare [flare] goes on the bottom of its deck.
+      Ann searches the gear deck and finds Flare [flare].
+      Ann opens the note envelope.
+      The gear deck gains 1 card, unseen, and is shuffled.
+      The road deck has no card by that name.
+      Ann searches the gear deck and finds no card named gull.
+      Foghorn [horn] is discarded.
+      The gear deck has no card by that name.
+      Taken back: Foghorn [horn] is discarded.
+      Bo searches the gear deck and finds Gate Key [key].
+      Noted. Nothing so far will be repeated.
+      Deck gear: 2 cards face down
+      Deck road: 1 card face down
+      Ann holds: Flare [flare], Foghorn [horn]
+      Bo holds: Gate Key [key], Rope [rope]
+      Envelope note: opened
+      Envelope box: opened
+      Destroyed: nothing
+
+      """
+  })
+}
+
 test "a miss that was made before, even in another sitting, doesn't stop undo" with scenarios {
   in_the_loft(() => {
     _ = play("draw ann gear\nsearch ann gear key\nok")
