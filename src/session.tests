@@ -275,3 +275,25 @@ test "a miss goes by the file's rules for control characters, spaces and reserve
 
   for name in ["", "this", "THIS", "thistle", "[this]", "[]"] { expect_news_only_if_possible(name) }
 }
+
+// Players who come back to the table weren't there to see the line typed.
+test "a restart and the history tell who searched which deck for which name" (seed: u32) {
+  var rng = random.new(seed)
+  (folder, setup) = (new_folder(), random_setup(edit rng))
+  var campaign = Campaign.new(setup, rng.bytes(32))
+  for _ in 0..60 {
+    move = random_move(edit rng, campaign.board)
+    _ = answer(folder, edit campaign, "ok")
+    before = copy campaign
+    _ = answer(folder, edit campaign, line_for(setup, move))
+    if move is :search(player, deck, name) and has_revealed(before, campaign) {
+      restarted = folder.load()
+      listed = wording(restarted, :view(:history)).cut_text("{campaign.history.size}* ").1
+      for told in [repeated_in(wording(restarted, :welcome)), listed else ""] {
+        words = told.lines()[0].words().map(word => word.trim_chars(ascii_set("[].")))
+        expect words.has(setup.players[player]) and words.has(setup.deck_name(deck))
+        expect words.has(name)
+      }
+    }
+  }
+}
