@@ -1,9 +1,7 @@
 # Notes
 
 ## Open questions
-1. Should the history and the repeats say which name such a search was for? Today they have just the
-   ticket's line, "The gear deck has no card by that name."
-2. Should `check` refuse a card whose own name is in brackets, as in `card [odd]: Odd`? One pair is
+1. Should `check` refuse a card whose own name is in brackets, as in `card [odd]: Odd`? One pair is
    always ignored, so players have to type it as it's printed, `[[odd]]`, and `[odd]` means `odd`.
 
 ## Rules that must always hold
@@ -25,6 +23,7 @@
 14. Trying names never tells us anything about the hidden cards without stopping undo.
 15. A miss, which is a search that finds nothing, never stops undo if it only repeats what an earlier
     one told us.
+16. A restart tells us who missed which name in which deck, until we type `ok`.
 
 ## Other rules
 - Cards that have left play forever are in one more discard pile, "destroyed", from which no move
@@ -42,8 +41,10 @@
   cards stay known.
 - A miss is a revelation if a card could have that name, no card by that name has been seen, the
   deck has a card that hasn't been seen, and nobody has missed that name there since an envelope
-  last added cards to it. Otherwise the players already know the answer, so it's refused, in the
-  same words.
+  last added cards to it. It's then told with its player, its deck and the typed name, in lower case
+  and without its brackets. Otherwise the players already know the answer, so it's refused, with
+  "The gear deck has no card by that name."
+- A miss that an earlier build saved has the refusal's words, and rules out no name.
 - No card could be named `this`, or have an empty name, or one with a colon, a control character, a
   space or an invisible character that `check` refuses. Those last two are possible in a campaign
   that an earlier build started, so there such a miss can be a revelation.

@@ -214,7 +214,8 @@ fn Observer.hear(edit self, event: Event) -> Bool {
     :opened(_, _) => true
     :ran_out(_) | :effects_skipped(_) => false
     :chose(_, _) => panic("the tiny games have no options")
-    :searched_out(_, _) | :searched_in_vain(_) => panic("the tiny games have no searches")
+    :searched_out(_, _) | :searched_in_vain(_) | :missed(_, _, _) =>
+      panic("the tiny games have no searches")
   }
 }
 

@@ -701,25 +701,26 @@ test "a search that rules out a hidden card stops undo and is repeated, whatever
   name = each("key", "ferry", "zebra")  // In the envelope, in another deck, and nowhere.
   in_the_shed(() => {
     _ = play("draw ann gear\nok\ndiscard rope")
+    miss = "Bo searches the gear deck and finds no card named {name}.\n"
     expect play("search bo gear {name}\nundo") == """
       {shed_welcome}Your last move was number 2: Tarred Rope [rope] is discarded.
-      {not_in_gear}The last move revealed something, so it can't be taken back.
+      {miss}The last move revealed something, so it can't be taken back.
 
       """
     expect play("history") == """
-      {shed_welcome}{missed}The gear deck has no card by that name.
-      Your last move was number 3: The gear deck has no card by that name.
+      {shed_welcome}{missed}Bo searches the gear deck and finds no card named {name}.
+      Your last move was number 3: Bo searches the gear deck and finds no card named {name}.
          1* Ann draws Tarred Rope [rope].
          2  Tarred Rope [rope] is discarded.
-         3* {not_in_gear}A * marks a revelation. You can take back 0 moves.
+         3* {miss}A * marks a revelation. You can take back 0 moves.
 
       """
   })
 }
 
 test "whatever fails, the answer to a search is only shown once it's saved" with scenarios {
-  (name, answer) =
-    each(("net", "Bo searches the gear deck and finds Net [net].\n"), ("key", not_in_gear))
+  (name, found) = each(("net", "Net [net]"), ("key", "no card named key"))
+  answer = "Bo searches the gear deck and finds {found}.\n"
   in_the_shed(() => {
     shown = simulate(() => run_command("play game", input: "search bo gear {name}")).stdout
     expect "{shed_welcome}{answer}".starts_with(shown)
@@ -754,6 +755,22 @@ test "a campaign from an earlier build plays on with the names that it has" with
     label = "{title} [{name}]"
     expect play("search ann gear {name}\ndiscard {name}")
       .ends_with("Ann searches the gear deck and finds {label}.\n{label} is discarded.\n")
+  })
+}
+
+test "a miss from an earlier build keeps its words, and rules out no name" with scenarios {
+  on_machine(() => {
+    write_file("game/campaign.save", attic_save)
+    expect play("search bo gear key\nhistory") == """
+      The Attic. Type help for the commands.
+      {missed}The gear deck has no card by that name.
+      Your last move was number 1: The gear deck has no card by that name.
+      Bo searches the gear deck and finds no card named key.
+         1* The gear deck has no card by that name.
+         2* Bo searches the gear deck and finds no card named key.
+      A * marks a revelation. You can take back 0 moves.
+
+      """
   })
 }
 

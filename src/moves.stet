@@ -55,7 +55,8 @@ pub type Event =
   | effects_skipped(CardId)
   | chose(PlayerId, OptionId)
   | searched_out(PlayerId, CardId)
-  | searched_in_vain(DeckId)
+  | searched_in_vain(DeckId)  // A miss that an earlier build saved, without its name.
+  | missed(PlayerId, DeckId, name: Text)
 
 // The card that the event tells the players about.
 pub spec fn Event.card(self) -> CardId? {
@@ -65,7 +66,7 @@ pub spec fn Event.card(self) -> CardId? {
       card
     :searched_out(_, card) => card
     :shuffled(_) | :reshuffled(_) | :opened(_, _) | :added(_, _) | :ran_out(_) => none
-    :searched_in_vain(_) => none
+    :searched_in_vain(_) | :missed(_, _, _) => none
     :chose(_, _) => none  // It names its card, but doesn't say where that is.
   }
 }
@@ -73,7 +74,7 @@ pub spec fn Event.card(self) -> CardId? {
 // The event names no card that was face down on this board, opens no envelope, shows no new
 // outcome, and rules no card out of a deck.
 pub spec fn Event.is_old_news(self, board: Board) -> Bool {
-  self is not :opened(_, _) | :searched_in_vain(_)
+  self is not :opened(_, _) | :searched_in_vain(_) | :missed(_, _, _)
     and (if self is :chose(_, option) { board.chosen.has(option) })
     and if @card() is some(card) { board.has(card) and board.spot(card).is_face_up }
 }
@@ -143,7 +144,7 @@ pub spec fn searches(
         and (every i, spot in before.spots { i == Int(card) or after.spots[i] == spot })
         and is_revelation == not before.spot(card).is_face_up
     } else {
-      events == [:searched_in_vain(deck)]
+      events == [:missed(player, deck, name)]
         and (every card: CardId { not lies_in(definitions, before, card, deck, name) })
         and after.spots == before.spots
         and is_revelation
@@ -502,7 +503,7 @@ fn search(
     [:searched_out(player, card)]
   } else {
     board.rule_out(Miss(deck, name))
-    [:searched_in_vain(deck)]
+    [:missed(player, deck, name)]
   }
 }
 

@@ -249,7 +249,8 @@ const scattered = "deck d\ncard a: A\ndeck e\ncard b: B\nenvelope letter: L\ncar
 test "it's a revelation that a name isn't among a deck's unseen cards" {
   var game = Game(scattered)
   spots = copy game.board.spots
-  expect game.make(:search(bo, deck, each("b", "c", "zebra"))) == [:searched_in_vain(deck)]
+  name = each("b", "c", "zebra")
+  expect game.make(:search(bo, deck, name)) == [:missed(bo, deck, name)]
   expect game.board.spots == spots and game.board.seen.is_empty() and game.board.revelations == 1
 }
 

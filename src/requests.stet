@@ -59,8 +59,12 @@ pub fn parse(campaign: Campaign, line: Str) -> Request fails Misreading {
       :move(:draw(find_player(campaign, player), find_deck(campaign, deck), parse_count(count)))
     (:peek, [deck]) => :move(:peek(find_deck(campaign, deck), 1))
     (:peek, [deck, count]) => :move(:peek(find_deck(campaign, deck), parse_count(count)))
-    (:search, [player, deck, name]) =>
-      :move(:search(find_player(campaign, player), find_deck(campaign, deck), card_name(name)))
+    (:search, [player, deck, _]) => {
+      // A miss prints the name, and folding would have respelled it, as with ss for ß.
+      typed = unicode.trim(line).words().last() else panic("the line has four words")
+      name = unicode.lower(card_name(typed))
+      :move(:search(find_player(campaign, player), find_deck(campaign, deck), name))
+    }
     (:discard, [card]) => :move(:discard(find_card(campaign, card)))
     (:give, [card, player]) =>
       :move(:give(find_card(campaign, card), find_player(campaign, player)))

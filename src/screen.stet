@@ -97,6 +97,10 @@ fn sentence(setup: Setup, event: Event) -> Text {
       "{setup.players[player]} searches the {deck} deck and finds {setup.card_label(card)}."
     }
     :searched_in_vain(deck) => not_in_deck(setup, deck)
+    :missed(player, id, name) => {
+      deck = setup.deck_name(id)
+      "{setup.players[player]} searches the {deck} deck and finds no card named {name}."
+    }
   }
 }
 
@@ -111,7 +115,8 @@ fn face_shown(setup: Setup, event: Event) -> Text {
     :opened(_, envelope) => face_text(setup, :letter(envelope))
     :chose(_, option) => outcome_text(setup, option, "  | ")
     :discarded(_) | :destroyed(_) | :received(_, _) | :put_back(_, _) | :effects_skipped(_) => ""
-    :shuffled(_) | :reshuffled(_) | :added(_, _) | :ran_out(_) | :searched_in_vain(_) => ""
+    :shuffled(_) | :reshuffled(_) | :added(_, _) | :ran_out(_) => ""
+    :searched_in_vain(_) | :missed(_, _, _) => ""
   }
 }
 

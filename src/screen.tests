@@ -223,6 +223,7 @@ test "what turns no card over takes one line" {
     (:reshuffled(deck), "The d deck is shuffled with its discards."),
     (:added(deck, 2), "The d deck gains 2 cards, unseen, and is shuffled."),
     (:searched_in_vain(deck), "The d deck has no card by that name."),
+    (:missed(bo, deck, "key"), "Bo searches the d deck and finds no card named key."),
   )
   turn = Turn { events: [event], is_revelation: false }
   expect in_full(new_campaign().setup, turn) == "{line}\n"

@@ -297,3 +297,16 @@ test "a restart and the history tell who searched which deck for which name" (se
     }
   }
 }
+
+test "a miss gives the typed name in lower case, without its brackets" {
+  (typed, name) = each(
+    ("Foghorn", "foghorn"),
+    ("[Straße]", "straße"),
+    ("ΟΔΟΣ", "οδος"),
+    ("[[Horn]]", "[horn]"),
+    ("[Gull] \u{a0}", "gull"),
+  )
+  var campaign = Campaign.new(setup_of("deck d\ncard horn: Foghorn"), [1])
+  expect answer(new_folder(), edit campaign, "search BO D {typed}")
+    == "Bo searches the d deck and finds no card named {name}.\n"
+}

@@ -123,7 +123,7 @@ fn Tabletop.play(edit self, move: Move, take draws: List<CardId>) {
     :search(player, deck, name) => if @in_deck(deck, name) is some(card) {
       @lay(card, :hand(player), :searched_out(player, card))
     } else {
-      (@events, @is_news) = ([:searched_in_vain(deck)], true)
+      (@events, @is_news) = ([:missed(player, deck, name)], true)
       @missed.get_or_insert(deck, []).push(name)
     }
   }

@@ -38,7 +38,8 @@ run("new", "file.txt", "searches", "Ann")
 misses = ["search ann chain s0", "search ann chain nothing"]
 known = [f"search ann chain c{CARDS - 1}", "undo"]
 out = run("play", "searches", lines=["search ann chain c0", *misses, f"peek chain {CARDS - 1}", *known, *misses])
-assert out.count("Ann searches") == 3 and out.count("Taken back") == 1 and out.count("no card by that name") == 4
+assert out.count("Ann searches") == 5 and out.count("Taken back") == 1
+assert out.count("finds no card named") == 2 and out.count("no card by that name") == 2
 assert "Your last move was number 4:" in run("play", "searches")
 
 # Every card leaves a choice, and the first has as many options as there are cards.
