@@ -118,11 +118,27 @@ pub spec fn Spot.suits(self, card: Card) -> Bool {
   if @pile is :deck(deck) | :discards(deck) { deck == card.deck }
 }
 
+// No miss is out of date, so refusing to repeat one never denies a card that's there.
+pub spec fn Board.has_true_misses(self, definitions: Definitions) -> Bool {
+  every i, spot in @spots { @misses_allow(definitions, i, spot) }
+}
+
+// If the card hasn't been seen, no miss says that it can't lie there.
+spec fn Board.misses_allow(self, definitions: Definitions, card: Int, spot: Spot) -> Bool {
+  if spot.pile is :deck(deck)
+      and u32.of(card) is some(id)
+      and not @seen.has(CardId(id))
+      and definitions.cards.get(card) is some(printed)
+      and unicode.name_key(printed.name) returns key {
+    not @misses.has(Miss { deck, key })
+  }
+}
+
 pub fn Board.new(definitions: Definitions, take secret: Secret) -> Board {
   claim result.spots.size == definitions.cards.size
   claim result.is_sorted_out(definitions)
   claim result.is_shuffled_from(secret)
-  claim result.waiting.is_empty() and result.chosen.is_empty()
+  claim result.waiting.is_empty() and result.chosen.is_empty() and result.misses.is_empty()
 
   spots = List.filled_by(definitions.cards.size, i => {
     card = definitions.cards[i]
@@ -314,6 +330,10 @@ pub spec fn Rewind.agrees_with(self, seen: Set<CardId>) -> Bool {
 
 pub spec fn Rewind.has_shown_choices(self, board: Board) -> Bool {
   every choice in @answered { is_shown(choice.source, board.seen, board.opened) }
+}
+
+pub spec fn Rewind.keeps_misses_true(self, definitions: Definitions, board: Board) -> Bool {
+  every i, spot in @changed { board.misses_allow(definitions, i, spot) }
 }
 
 pub fn Board.rewind_for(self, earlier: Board, answered: Size) -> Rewind {

@@ -1,7 +1,9 @@
 // A whole campaign: its board, its history, and how much of that can be taken back.
 import bytes { Bytes }
 import unicode
-import ./board { Board, Choice, Rewind, Secret, all_have_options, keeps_choices, keeps_destroyed }
+import ./board {
+  Board, Choice, Miss, Rewind, Secret, all_have_options, keeps_choices, keeps_destroyed,
+}
 import ./definitions { CardId, DeckId }
 import ./moves { Event, Move }
 import ./setup { PlayerId, Setup }
@@ -43,6 +45,10 @@ pub type Campaign {
   claim every method except [undo] { keeps_destroyed(old @board, @board) }
   claim every method except [play, undo] { @board.waiting == old @board.waiting }
   claim every method except [play] { @board.chosen == old @board.chosen }
+  claim every method except [play] { @board.misses == old @board.misses }
+  claim every method {
+    if (old self).has_true_misses() { @has_true_misses() }
+  }
   claim every method except [confirm] { (old @unconfirmed).is_prefix_of(@unconfirmed) }
 
 pub Campaign is Bytes { is_saved = true }
@@ -60,9 +66,18 @@ pub spec fn keeps_revelations(before: Campaign, after: Campaign) -> Bool {
     and after.board.spots.size == before.board.spots.size
 }
 
+// No unseen card lies where a miss has ruled it out, and no undo will change that. A campaign
+// starts with no misses, as does a save from an earlier build, and every method keeps this true.
+pub spec fn Campaign.has_true_misses(self) -> Bool {
+  @board.has_true_misses(@setup.definitions)
+    and every rewind in @rewinds { rewind.keeps_misses_true(@setup.definitions, @board) }
+}
+
 pub type UndoRefusal = no_moves | revealed
 
 pub fn Campaign.new(take setup: Setup, take secret: Secret) -> Campaign {
+  claim result.has_true_misses()
+
   board = Board.new(setup.definitions, secret)
   Campaign { setup, board }
 }
@@ -101,11 +116,19 @@ pub fn Campaign.play(edit self, move: Move) fails moves.Refusal uses nothing {
     @history.last() is some(turn)
       and turn.is_revelation == (@board.revelations > old @board.revelations)
       and moves.searches(@setup.definitions, old @board, @board, move, turn.events)
+      and moves.keeps_misses(@setup.definitions, old @board, @board, turn.events)
   }
 
   // No search brings back a destroyed card, or takes one out of an envelope or a discard pile.
   claim if move is :search(_, _, _) {
     every i, spot in (old @board).spots { spot.pile is :deck(_) or @board.spots[i] == spot }
+  }
+
+  // Whoever searches, a miss that's remembered doesn't stop undo again.
+  claim if succeeds
+      and move is :search(_, deck, name)
+      and (old @board).misses.has(Miss(deck, name)) {
+    @history.last() is some(turn) and turn.events is [:searched_out(_, _)]
   }
 
   before = copy @board
@@ -168,7 +191,7 @@ pub proof fn can_be_answered(campaign: Campaign, choice: Choice) {
 }
 
 // Unless a choice waits, a search for a card that's in the deck is never refused. The publisher's
-// file gives no two cards one name.
+// file gives no two cards one name, and no card a name that isn't allowed.
 pub proof fn can_be_found(
   campaign: Campaign,
   player: PlayerId,
@@ -176,12 +199,29 @@ pub proof fn can_be_found(
   card: CardId,
   name: Str,
 ) {
-  require campaign.board.waiting.is_empty()
+  require campaign.board.waiting.is_empty(), campaign.has_true_misses()
+  require campaign.board.seen.has(card) or campaign.setup.definitions.allows_name(name)
   require moves.lies_in(campaign.setup.definitions, campaign.board, card, deck, name)
+  require unicode.name_key(campaign.setup.definitions.cards[card].name) returns _
   require every other: CardId, printed in campaign.setup.definitions.cards {
     other == card or unicode.name_key(printed.name) != unicode.name_key(name)
   }
 
   claim moves.refusal(campaign.setup.definitions, campaign.board, :search(player, deck, name))
     is none
+
+  (definitions, board) = (campaign.setup.definitions, campaign.board)
+  prove if definitions.find_card(board.seen.keys(), name) returns found {
+    if found is some(other) { other == card } else { not board.seen.has(card) }
+  }
+
+  prove if board.has_unseen_card(:deck(deck)) returns has_one { has_one or board.seen.has(card) }
+  prove u32.of(Int(card)) is some(id) and CardId(id) == card
+  prove if unicode.name_key(definitions.cards[card].name) returns key {
+    board.seen.has(card) or not board.misses.has(Miss { deck, key })
+  }
+
+  prove if unicode.name_key(name) returns key {
+    board.seen.has(card) or not board.misses.has(Miss { deck, key })
+  }
 }

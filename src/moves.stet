@@ -96,6 +96,21 @@ pub spec fn is_fair(before: Board, after: Board, events: [Event]) -> Bool {
     }
 }
 
+// The misses are still true, and a deck only forgets one if the players are told that it gained
+// cards.
+pub spec fn keeps_misses(
+  definitions: Definitions,
+  before: Board,
+  after: Board,
+  events: [Event],
+) -> Bool {
+  (if before.has_true_misses(definitions) { after.has_true_misses(definitions) })
+    and every miss in before.misses {
+      after.misses.has(miss)
+        or any event in events { event is :added(deck, _) and deck == miss.deck }
+    }
+}
+
 // No choice was answered, and any new ones have options and wait at the back.
 spec fn only_asks(definitions: Definitions, before: Board, after: Board) -> Bool {
   keeps_choices(before, after, 0)
@@ -147,6 +162,7 @@ pub spec fn searches(
       events == [:missed(player, deck, name)]
         and (every card: CardId { not lies_in(definitions, before, card, deck, name) })
         and after.spots == before.spots
+        and after.misses.has(Miss(deck, name))
         and is_revelation
     }
 }
@@ -253,6 +269,7 @@ pub fn make(definitions: Definitions, edit board: Board, move: Move) -> List<Eve
   claim if succeeds { keeps_choices(old board, board, move.choices_answered()) }
   claim if succeeds { uncovers(definitions, old board, board, move, result) }
   claim if succeeds { searches(definitions, old board, board, move, result) }
+  claim if succeeds { keeps_misses(definitions, old board, board, result) }
   claim if all_have_options(old board.waiting, definitions) {
     all_have_options(board.waiting, definitions)
   }
@@ -291,6 +308,7 @@ fn draw(
 ) -> List<Event> {
   proved require board.is_sorted_out(definitions)
   claim is_fair(old board, board, result) and only_asks(definitions, old board, board)
+  claim keeps_misses(definitions, old board, board, result)
   claim board.is_sorted_out(definitions)
 
   var events = List<Event>()
@@ -305,6 +323,7 @@ fn choose(definitions: Definitions, edit board: Board, name: Str) -> List<Event>
   proved require board.is_sorted_out(definitions)
   claim keeps_choices(old board, board, 1)
   claim uncovers(definitions, old board, board, :choose(name), result)
+  claim keeps_misses(definitions, old board, board, result)
   claim if all_have_options(old board.waiting, definitions) {
     all_have_options(board.waiting, definitions)
   }
@@ -334,12 +353,14 @@ fn resolve(
 ) -> List<Event> {
   proved require board.is_sorted_out(definitions)
   claim is_fair(old board, board, result) and only_asks(definitions, old board, board)
+  claim keeps_misses(definitions, old board, board, result)
   claim board.is_sorted_out(definitions)
 
   var pending = effects.reversed()
   var drawn = Set<CardId>(), events = List<Event>()
   while pending.pop() is some(effect) {
     invariant is_fair(old board, board, events) and only_asks(definitions, old board, board)
+    invariant keeps_misses(definitions, old board, board, events)
     invariant board.is_sorted_out(definitions)
 
     match effect {
@@ -394,6 +415,8 @@ fn open(
   claim board.is_sorted_out(definitions)
 
   claim every event in result { event.is_public(board) }
+  claim board.opened.has(envelope)
+  claim keeps_misses(definitions, old board, board, result)
 
   // The envelope is emptied, each card to the place that's printed for it, and no other card moves.
   claim every card: CardId {
@@ -414,6 +437,7 @@ fn open(
   contents = board.cards_in(:envelope(envelope))
   for done, card in contents {
     invariant every other in contents { board.spot(other).pile is not :destroyed }
+    invariant keeps_misses(definitions, old board, board, events)
     invariant board.is_sorted_out(definitions)
     invariant every event in events { event.is_public(board) }
     invariant every other in contents[..done] {
@@ -439,6 +463,7 @@ fn open(
 
   for deck in decks {
     invariant can_follow(old board, board) and board.revelations > old board.revelations
+    invariant keeps_misses(definitions, old board, board, events)
     invariant board.is_sorted_out(definitions)
     invariant every event in events { event.is_public(board) }
     invariant every card: CardId {
@@ -497,6 +522,7 @@ fn search(
   proved require board.is_sorted_out(definitions)
   claim is_fair(old board, board, result)
   claim searches(definitions, old board, board, :search(player, deck, name), result)
+  claim keeps_misses(definitions, old board, board, result)
 
   if definitions.find_card(board.cards_in(:deck(deck)), name) is some(card) {
     board.put(card, :hand(player))
