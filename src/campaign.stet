@@ -209,19 +209,4 @@ pub proof fn can_be_found(
 
   claim moves.refusal(campaign.setup.definitions, campaign.board, :search(player, deck, name))
     is none
-
-  (definitions, board) = (campaign.setup.definitions, campaign.board)
-  prove if definitions.find_card(board.seen.keys(), name) returns found {
-    if found is some(other) { other == card } else { not board.seen.has(card) }
-  }
-
-  prove if board.has_unseen_card(:deck(deck)) returns has_one { has_one or board.seen.has(card) }
-  prove u32.of(Int(card)) is some(id) and CardId(id) == card
-  prove if unicode.name_key(definitions.cards[card].name) returns key {
-    board.seen.has(card) or not board.misses.has(Miss { deck, key })
-  }
-
-  prove if unicode.name_key(name) returns key {
-    board.seen.has(card) or not board.misses.has(Miss { deck, key })
-  }
 }
