@@ -42,6 +42,15 @@ assert out.count("Ann searches") == 5 and out.count("Taken back") == 1
 assert out.count("finds no card named") == 2 and out.count("no card by that name") == 2
 assert "Your last move was number 4:" in run("play", "searches")
 
+# Many misses are remembered by the next sitting, and a very long name is repeated whole.
+run("new", "file.txt", "misses", "Ann")
+names = [f"x{i}" for i in range(100)] + ["y" * 1_000_000]
+misses = [f"search ann chain [{name}]" for name in names]
+assert run("play", "misses", lines=misses).count("finds no card named") == len(names)
+out = run("play", "misses", lines=["shuffle chain", *misses, "undo"])
+assert all(f"finds no card named {name}.\n" in out for name in names)
+assert out.count("no card by that name") == len(names) and out.count("Taken back") == 1
+
 # Every card leaves a choice, and the first has as many options as there are cards.
 with open("choices.txt", "w") as file:
     file.write("campaign Choices\ndeck chain in order\n")
