@@ -27,7 +27,10 @@ later sitting. There's no need to save, and any way of stopping is safe.
 
 `search PLAYER DECK CARD` takes a named card from a deck, even one that you haven't seen, without
 setting off its effects or options. Finding a face-down card can't be taken back. Nor can learning
-that a name isn't among a deck's unseen cards, so check your spelling.
+that a name isn't among a deck's unseen cards, so check your spelling. Such a *miss* is shown,
+repeated and listed with its player, its deck and the name. A miss that tells you nothing new is
+only refused, and doesn't stop undo. That goes for a word that could never be a card's name, and for
+a name that anyone has missed in that deck since an envelope last added cards to it.
 
 A card is printed as its title and its name, as in `Foghorn [horn]`. Wherever a command takes a
 CARD, type `horn` or `[horn]`. A search goes by the name and never the title, so `foghorn` finds
@@ -124,10 +127,13 @@ peeked at or returned since the last shuffle. A card is *seen* if it has ever be
 - A search moves at most one card, which has the name given, from that deck to that player's hand.
   Every other card stays exactly where it lay, face up or face down. So no card comes out of an
   envelope or a discard pile, and no destroyed card comes back. A search never adds a choice.
-- Unless a choice waits, a card that's in the deck is found, if no other has its name. That a
-  publisher's file can't repeat a name is only tested.
+- Unless a choice waits, a card that's in the deck is found, whatever was missed before, if no other
+  has its name and a search takes that for a possible name. That this holds for every card in a
+  publisher's file is only tested.
 - Finding a face-down card is a revelation, and finding a face-up one isn't. A search that finds
-  nothing is either refused or a revelation. Just when it's refused is only tested.
+  nothing is either refused or a revelation, which is saved with its player, deck and name.
+- After such a revelation, missing that name in that deck again is refused, until a move reports
+  that the deck has gained cards. Just when else a search is refused is only tested.
 
 **Secrets**
 - The welcome, the prompt, an undo, a refusal and views such as `table` give away no secret. Their
@@ -136,8 +142,8 @@ peeked at or returned since the last shuffle. A card is *seen* if it has ever be
 - A move reports only cards that are seen by the end of the move, and putting that into words adds
   no secret. A card's effects and options do name the cards that they act on or need.
 - Both rules count these as no secret: a seen card's deck, text, effects and options, an opened
-  letter, the chosen outcomes and the waiting choices. That players were really shown them is only
-  tested. src/secrecy.stet has the exact list.
+  letter, the chosen outcomes, the waiting choices and the misses. That players were really shown
+  them is only tested. src/secrecy.stet has the exact list.
 
 **Cards**
 - Every card is in exactly one pile, no card is added or dropped, and only undo moves a destroyed
@@ -161,6 +167,7 @@ peeked at or returned since the last shuffle. A card is *seen* if it has ever be
 - The wording itself, and that each reveal is shown and repeated with its whole text.
 - That shuffles are fair and follow from the whole secret, and that a save from an earlier build
   carries on with the same cards.
+- That a search takes a word for a possible name just if a publisher's file could have it.
 - Reading the publisher's file and the players' lines, the error messages, and that two windows
   can't play one campaign at once.
 
