@@ -76,9 +76,9 @@
 - A campaign keeps its own copy of the definitions, so later edits to the file don't reach it.
 - The publisher's file can't have control characters, line separators or marks that change the
   direction of text, even in a comment. Only a comment may have a tab inside its line.
-- Any kind of space, such as a no-break one, ends a name in the publisher's file. The name of a deck,
-  an envelope or an option may have invisible characters, and players then have to paste it. So may
-  a card's, in a campaign that an earlier build started.
+- Any kind of space, such as a no-break one, ends a name in the publisher's file. The name of a
+  deck, an envelope or an option may have invisible characters, and players then have to paste it.
+  So may a card's, in a campaign that an earlier build started.
 - An option may be named `this`, though a card may not.
 - Each player has a one-word name, and no two differ only in case.
 - One window plays a campaign at a time. Another waits 2 seconds, and then gives up.
