@@ -1,29 +1,25 @@
 # Notes
 
-## Open questions
-1. Should `check` refuse a card whose own name is in brackets, as in `card [odd]: Odd`? One pair is
-   always ignored, so players have to type it as it's printed, `[[odd]]`, and `[odd]` means `odd`.
-
 ## Rules that must always hold
 1. We're never shown anything that hasn't been saved, with all of its consequences.
 2. Killing the program never changes a card that we were shown or are about to draw.
-3. We can take back every move since the last one that revealed something, and none before it.
-4. A restart repeats every reveal that we may have missed.
-5. Every card is in exactly one deck, hand, envelope or discard pile.
-6. A destroyed card never comes back into play, unless we take back the move that destroyed it.
-7. A move that we can take back, or that's refused, tells us nothing about the hidden cards or the
-   sealed letters. Nor does a view, the welcome, or another campaign from the same file.
-8. A card is never in another deck than its own, or in another deck's discard pile.
-9. Nothing tells us anything about an outcome until its option has been chosen and saved.
-10. Once we've seen a new outcome, no undo, kill or restart lets us answer that choice differently.
-11. A waiting choice can always be answered, and only ends when we answer it or take back the move
-    that left it.
-12. A search moves only the card that we named, and leaves the others in their order.
-13. A search never brings back a destroyed card, or takes one out of a sealed envelope.
-14. Trying names never tells us anything about the hidden cards without stopping undo.
-15. A miss, which is a search that finds nothing, never stops undo if it only repeats what an earlier
-    one told us.
-16. A restart tells us who missed which name in which deck, until we type `ok`.
+3. We can take back every move since the last one that revealed something, and none before it. A
+   miss, which is a search that finds nothing, reveals nothing if it only repeats what an earlier
+   one told us.
+4. Until we type `ok`, a restart repeats every reveal, including who missed which name in which deck.
+5. Every card is in exactly one deck, hand, envelope or discard pile, and never in another deck than
+   its own, or in another deck's discard pile.
+6. A destroyed card never comes back into play, even by a search, unless we take back the move that
+   destroyed it.
+7. Only a move that's saved and stops undo tells us anything about the hidden cards or the sealed
+   letters, and only choosing an option tells us anything about its outcome. We learn nothing from
+   a view, the welcome, a move that we can take back or one that's refused, whatever names we try.
+   Another campaign from the same file tells us nothing about the shuffles.
+8. Once we've seen a new outcome, no undo, kill or restart lets us answer that choice differently.
+9. A waiting choice can always be answered, and only ends when we answer it or take back the move
+   that left it.
+10. A search moves only the card that we named, never out of a sealed envelope, and leaves the others
+    in their order.
 
 ## Other rules
 - Cards that have left play forever are in one more discard pile, "destroyed", from which no move
@@ -71,6 +67,8 @@
   first again. Undoing any move removes the choices that it left.
 - Finding a card in an envelope names the deck that it belongs to.
 - An envelope that adds cards to a deck shuffles that deck, even one that started in order.
+- One pair of brackets comes off a card's name when it's typed. `check` accepts a card named `[odd]`,
+  and players type it as it's printed, `[[odd]]`.
 - A card that hasn't been seen gets the same answer as one that doesn't exist, unless a search finds
   it.
 - A campaign keeps its own copy of the definitions, so later edits to the file don't reach it.
