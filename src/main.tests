@@ -94,33 +94,38 @@ test "new starts a campaign, but never over another" with scenarios {
   })
 }
 
-const welcome = "Test. Type help for the commands.\n"
-const missed = "You may have missed this. Type ok once everyone has read it.\n"
-
-// Starts a campaign in the folder "game". The deck "plot" is in order, and "loot" is shuffled.
-fn with_game(scene: fn()) {
-  var file = """
-    campaign Test
-    deck plot in order
-    card omen: Omen
-      > Look up.
-    card storm: Storm
-      then open box
-      then draw loot
-      then destroy this
-    envelope box: Keep shut.
-      > Surprise!
-    card ghost into loot: Ghost
-    deck loot
-
-    """
-  for i in 0..30 { file.add("card coin-{i}: Coin {i}\n") }
+// Starts a campaign for Ann and Bo from the publisher's file, in the folder "game".
+fn with_game(file: Str, scene: fn()) {
   on_machine(() => {
-    write_file("test.txt", file)
-    expect run_command("new test.txt game Ann Bo").exit_code == 0
+    write_file("campaign.txt", file)
+    expect run_command("new campaign.txt game Ann Bo")
+      == CommandResult { stdout: "{title(file)} is shuffled and ready to play.\n" }
     scene()
   })
 }
+
+fn title(file: Str) -> Str { file.lines()[0].trim_prefix("campaign ") }
+
+fn welcome(file: Str) -> Text { "{title(file)}. Type help for the commands.\n" }
+
+const restart_banner = "You may have missed this. Type ok once everyone has read it.\n"
+
+// The deck "plot" is in order, and "loot" is shuffled.
+const storm: Text = """
+  campaign The Storm
+  deck plot in order
+  card omen: Omen
+    > Look up.
+  card storm: Storm
+    then open box
+    then draw loot
+    then destroy this
+  envelope box: Keep shut.
+    > Surprise!
+  card ghost into loot: Ghost
+  deck loot
+  {List.filled_by(30, i => "card coin-{i}: Coin {i}").join("\n")}
+  """
 
 fn play(input: Str) -> Text {
   result = run_command("play game", input: input)
@@ -134,16 +139,16 @@ fn type_line(process: HostProcess, line: Str, expected: Str) {
 }
 
 test "a second folder doesn't tell what the first will draw" with scenarios {
-  with_game(() => {
-    expect run_command("new test.txt other Ann Bo").exit_code == 0
+  with_game(storm, () => {
+    expect run_command("new campaign.txt other Ann Bo").exit_code == 0
     expect run_command("play other", input: "peek loot 30").stdout != play("peek loot 30")
   })
 }
 
 test "a campaign carries on from one sitting to the next, and so does undo" with scenarios {
-  with_game(() => {
+  with_game(storm, () => {
     expect play("undo\ndraw ann plot\n\ndestroy omen\ngive omen bo\nquit\ndraw ann plot\n") == """
-      {welcome}There's no move to take back.
+      {welcome(storm)}There's no move to take back.
       Ann draws Omen [omen].
         | Look up.
       Omen [omen] is destroyed.
@@ -151,7 +156,7 @@ test "a campaign carries on from one sitting to the next, and so does undo" with
 
       """
     expect play("undo\nundo\ncard storm\n") == """
-      {welcome}{missed}Ann draws Omen [omen].
+      {welcome(storm)}{restart_banner}Ann draws Omen [omen].
         | Look up.
       Your last move was number 2: Omen [omen] is destroyed.
       Taken back: Omen [omen] is destroyed.
@@ -211,26 +216,16 @@ const ford = """
       > It snaps.
   """
 
-const ford_welcome = "The Ford. Type help for the commands.\n"
 const ferry_waits = "Ann must choose for The Ferryman [ferry]: pay, swim.\n"
-
-fn at_the_ford(scene: fn()) {
-  on_machine(() => {
-    write_file("ford.txt", ford)
-    expect run_command("new ford.txt game Ann Bo")
-      == CommandResult { stdout: "The Ford is shuffled and ready to play.\n" }
-    scene()
-  })
-}
 
 test "the waiting line ends the welcome, the table, a move and an undo, and nothing else"
     with scenarios {
-  at_the_ford(() => {
+  with_game(ford, () => {
     expect play("draw ann road 2").ends_with("  | Option knock: Knock.\n{ferry_waits}")
     expect play("table").ends_with("Destroyed: nothing\n{ferry_waits}")
     expect play("ok\nseen\nhistory\nhelp\ncard ferry\nenvelope note").count(ferry_waits) == 1
     expect play("destroy ferry\ndestroy ferry\nundo\nundo\ndraw cy road\npeek road 9") == """
-      {ford_welcome}Your last move was number 1: Ann draws The Ferryman [ferry].
+      {welcome(ford)}Your last move was number 1: Ann draws The Ferryman [ferry].
       {ferry_waits}The Ferryman [ferry] is destroyed.
       {ferry_waits}The Ferryman [ferry] has left play forever.
       Taken back: The Ferryman [ferry] is destroyed.
@@ -242,12 +237,12 @@ test "the waiting line ends the welcome, the table, a move and an undo, and noth
 }
 
 test "choices are made, taken back, repeated and read again, over five sittings" with scenarios {
-  at_the_ford(() => {
+  with_game(ford, () => {
     expect play(
       "choose swim\npeek road\nok\ndraw ann road\nundo\nchoose swim\n"
         + "draw ann road\ndraw bo road\npeek loot\nopen bo note\nchoose knock\nchoose pay\ntable"
     ) == """
-      {ford_welcome}There's no choice to make.
+      {welcome(ford)}There's no choice to make.
       You peek at The Ferryman [ferry].
         | He holds out a hand.
         | When drawn: discard ferry.
@@ -287,7 +282,7 @@ test "choices are made, taken back, repeated and read again, over five sittings"
 
       """
     expect play("choose SWIM\nundo\ncard ferry") == """
-      {ford_welcome}Your last move was number 2: Ann draws The Ferryman [ferry].
+      {welcome(ford)}Your last move was number 2: Ann draws The Ferryman [ferry].
       Ann must choose for The Ferryman [ferry]: pay, swim.
       Ann chooses swim for The Ferryman [ferry].
         | Something glints in the mud.
@@ -307,7 +302,7 @@ test "choices are made, taken back, repeated and read again, over five sittings"
       "ok\nreturn ferry top\ndraw bo road\nchoose swim\nundo\n"
         + "discard coin\nchoose pay\nundo\nchoose pay\nundo\nok"
     ) == """
-      {ford_welcome}{missed}Ann chooses swim for The Ferryman [ferry].
+      {welcome(ford)}{restart_banner}Ann chooses swim for The Ferryman [ferry].
         | Something glints in the mud.
         | When chosen: draw from loot.
       Ann draws Old Coin [coin].
@@ -344,7 +339,7 @@ test "choices are made, taken back, repeated and read again, over five sittings"
     expect play(
       "draw ann road 2\ndestroy dog\nchoose pat\n" + "choose knock\nchoose wait\nundo\nok"
     ) == """
-      {ford_welcome}Your last move was number 6: Bo chooses pay for The Ferryman [ferry].
+      {welcome(ford)}Your last move was number 6: Bo chooses pay for The Ferryman [ferry].
       Ann draws A Toll Gate [gate].
         | Option wait: Sit down.
         | Option knock: Knock.
@@ -373,7 +368,7 @@ test "choices are made, taken back, repeated and read again, over five sittings"
 
       """
     expect play("choose friend\nenvelope note\nchoose turn\nhistory") == """
-      {ford_welcome}Your last move was number 10: Ann chooses wait for A Dog [dog].
+      {welcome(ford)}Your last move was number 10: Ann chooses wait for A Dog [dog].
       Ann must choose for the note envelope: friend, foe.
       Ann chooses friend for the note envelope.
         | The gate swings open.
@@ -434,22 +429,12 @@ const shed = """
   card key into gear: Gate Key
   """
 
-const shed_welcome = "The Shed. Type help for the commands.\n"
 const not_in_gear = "The gear deck has no card by that name.\n"
 
-fn in_the_shed(scene: fn()) {
-  on_machine(() => {
-    write_file("shed.txt", shed)
-    expect run_command("new shed.txt game Ann Bo")
-      == CommandResult { stdout: "The Shed is shuffled and ready to play.\n" }
-    scene()
-  })
-}
-
 test "cards are searched for, taken back and repeated, over five sittings" with scenarios {
-  in_the_shed(() => {
+  with_game(shed, () => {
     expect play("search ann gear HORN\nundo\ntable") == """
-      {shed_welcome}Ann searches the gear deck and finds Foghorn [horn].
+      {welcome(shed)}Ann searches the gear deck and finds Foghorn [horn].
         | Something always answers.
         | When drawn: draw from road.
         | Option blow: Blow it.
@@ -463,7 +448,7 @@ test "cards are searched for, taken back and repeated, over five sittings" with 
 
       """
     expect play("ok\npeek gear 3\nok\nsearch bo gear oil\ntable\nundo\ntable") == """
-      {shed_welcome}{missed}Ann searches the gear deck and finds Foghorn [horn].
+      {welcome(shed)}{restart_banner}Ann searches the gear deck and finds Foghorn [horn].
         | Something always answers.
         | When drawn: draw from road.
         | Option blow: Blow it.
@@ -494,7 +479,7 @@ test "cards are searched for, taken back and repeated, over five sittings" with 
       "draw ann gear\ndiscard rope\nsearch bo gear rope\nsearch bo gear horn\n"
         + "search bo road oil\ndestroy horn\nsearch bo gear horn\nundo\nundo\nundo\ntable"
     ) == """
-      {shed_welcome}Your last move was number 2: You peek at Tarred Rope [rope].
+      {welcome(shed)}Your last move was number 2: You peek at Tarred Rope [rope].
       Ann draws Tarred Rope [rope].
         | Forty feet.
       Tarred Rope [rope] is discarded.
@@ -518,7 +503,7 @@ test "cards are searched for, taken back and repeated, over five sittings" with 
       "search ann gear\nsearch cy gear net\nsearch ann shed net\ndraw ann road\n"
         + "search ann gear net\nchoose swim\nsearch bo gear net\nok\nhistory"
     ) == """
-      {shed_welcome}Your last move was number 2: You peek at Tarred Rope [rope].
+      {welcome(shed)}Your last move was number 2: You peek at Tarred Rope [rope].
       Type it as: search PLAYER DECK CARD
       There's no such player. The players are Ann, Bo.
       There's no such deck. Type table for a list.
@@ -541,7 +526,7 @@ test "cards are searched for, taken back and repeated, over five sittings" with 
 
       """
     expect play("open ann note\nsearch bo gear key\nsearch ann gear axe\nundo\nok\ntable") == """
-      {shed_welcome}Your last move was number 5: Bo searches the gear deck and finds Net [net].
+      {welcome(shed)}Your last move was number 5: Bo searches the gear deck and finds Net [net].
       Ann opens the note envelope.
       The gear deck gains 1 card, unseen, and is shuffled.
       Bo searches the gear deck and finds Gate Key [key].
@@ -575,24 +560,13 @@ const loft = """
   card flare for gear: Flare
   """
 
-const loft_welcome = "The Loft. Type help for the commands.\n"
-
-fn in_the_loft(scene: fn()) {
-  on_machine(() => {
-    write_file("loft.txt", loft)
-    expect run_command("new loft.txt game Ann Bo")
-      == CommandResult { stdout: "The Loft is shuffled and ready to play.\n" }
-    scene()
-  })
-}
-
 const bracketed_lines = "draw ann gear\ndestroy [rope]\nundo\ngive [Rope] bo\ncard [horn]\n"
   + "search ann gear [horn]\ncard [horn]\nsearch bo gear [rope]\nok\n"
 
 test "a card's name can be typed in its brackets" with scenarios {
-  in_the_loft(() => {
+  with_game(loft, () => {
     expect play(bracketed_lines) == """
-      {loft_welcome}Ann draws Rope [rope].
+      {welcome(loft)}Ann draws Rope [rope].
       Rope [rope] is destroyed.
       Taken back: Rope [rope] is destroyed.
       Bo takes Rope [rope].
@@ -609,13 +583,13 @@ test "a card's name can be typed in its brackets" with scenarios {
 }
 
 test "misses are named, repeated, remembered and forgotten, over three sittings" with scenarios {
-  in_the_loft(() => {
+  with_game(loft, () => {
     _ = play(bracketed_lines)
     expect play(
       "search bo gear KEY\nsearch ann gear [gull]\ndestroy rope\nsearch ann gear key\n"
         + "search bo gear gull\nsearch bo gear oil:\nsearch bo gear oil\u{1b}[D\nundo\n"
     ) == """
-      {loft_welcome}Your last move was number 3: Ann searches the gear deck and finds Foghorn [horn].
+      {welcome(loft)}Your last move was number 3: Ann searches the gear deck and finds Foghorn [horn].
       Bo searches the gear deck and finds no card named key.
       Ann searches the gear deck and finds no card named gull.
       Rope [rope] is destroyed.
@@ -625,7 +599,7 @@ test "misses are named, repeated, remembered and forgotten, over three sittings"
     expect play(
       "ok\nshuffle gear\nsearch ann gear gull\nundo\nsearch ann road gull\nundo\nok\nhistory\n"
     ) == """
-      {loft_welcome}{missed}Bo searches the gear deck and finds no card named key.
+      {welcome(loft)}{restart_banner}Bo searches the gear deck and finds no card named key.
       Ann searches the gear deck and finds no card named gull.
       Your last move was number 5: Ann searches the gear deck and finds no card named gull.
       Noted. Nothing so far will be repeated.
@@ -649,7 +623,7 @@ test "misses are named, repeated, remembered and forgotten, over three sittings"
         + "search ann gear flare\nopen ann note\nsearch ann road gull\nsearch ann gear gull\n"
         + "discard horn\nsearch bo gear gull\nundo\nsearch bo gear key\nok\ntable\n"
     ) == """
-      {loft_welcome}Your last move was number 6: Ann searches the road deck and finds no card named gull.
+      {welcome(loft)}Your last move was number 6: Ann searches the road deck and finds no card named gull.
       Bo searches the gear deck and finds no card named flare.
       Bo opens the box envelope.
       Bo finds Flare [flare], which belongs to the gear deck.
@@ -678,7 +652,7 @@ test "misses are named, repeated, remembered and forgotten, over three sittings"
 }
 
 test "a miss that was made before, even in another sitting, doesn't stop undo" with scenarios {
-  in_the_loft(() => {
+  with_game(loft, () => {
     _ = play("draw ann gear\nsearch ann gear key\nok")
     expect play("destroy rope\nsearch {each("ann gear key", "bo gear [KEY]")}\nundo")
       .ends_with("is destroyed.\n{not_in_gear}Taken back: Rope [rope] is destroyed.\n")
@@ -687,7 +661,7 @@ test "a miss that was made before, even in another sitting, doesn't stop undo" w
 
 test "a search for a word that could never be a name leaves no trace" with scenarios {
   word = each("oil:", "oil\u{1b}[D", "this", "[]", "lamp\u{ad}oil")
-  in_the_loft(() => {
+  with_game(loft, () => {
     _ = play("draw ann gear\nok\ndestroy rope")
     saved = read_file_bytes("game/campaign.save")
     expect play("search bo gear {word}").ends_with("is destroyed.\n{not_in_gear}")
@@ -699,16 +673,16 @@ test "a search for a word that could never be a name leaves no trace" with scena
 test "a search that rules out a hidden card stops undo and is repeated, whatever the name was"
     with scenarios {
   name = each("key", "ferry", "zebra")  // In the envelope, in another deck, and nowhere.
-  in_the_shed(() => {
+  with_game(shed, () => {
     _ = play("draw ann gear\nok\ndiscard rope")
     miss = "Bo searches the gear deck and finds no card named {name}.\n"
     expect play("search bo gear {name}\nundo") == """
-      {shed_welcome}Your last move was number 2: Tarred Rope [rope] is discarded.
+      {welcome(shed)}Your last move was number 2: Tarred Rope [rope] is discarded.
       {miss}The last move revealed something, so it can't be taken back.
 
       """
     expect play("history") == """
-      {shed_welcome}{missed}Bo searches the gear deck and finds no card named {name}.
+      {welcome(shed)}{restart_banner}Bo searches the gear deck and finds no card named {name}.
       Your last move was number 3: Bo searches the gear deck and finds no card named {name}.
          1* Ann draws Tarred Rope [rope].
          2  Tarred Rope [rope] is discarded.
@@ -721,13 +695,14 @@ test "a search that rules out a hidden card stops undo and is repeated, whatever
 test "whatever fails, the answer to a search is only shown once it's saved" with scenarios {
   (name, found) = each(("net", "Net [net]"), ("key", "no card named key"))
   answer = "Bo searches the gear deck and finds {found}.\n"
-  in_the_shed(() => {
+  with_game(shed, () => {
     shown = simulate(() => run_command("play game", input: "search bo gear {name}")).stdout
-    expect "{shed_welcome}{answer}".starts_with(shown)
+    expect "{welcome(shed)}{answer}".starts_with(shown)
     power_loss()
     restart = play("")
-    if shown.size > shed_welcome.size or restart != shed_welcome {
-      expect restart == "{shed_welcome}{missed}{answer}Your last move was number 1: {answer}"
+    if shown.size > welcome(shed).size or restart != welcome(shed) {
+      expect restart
+        == "{welcome(shed)}{restart_banner}{answer}Your last move was number 1: {answer}"
     }
   })
 }
@@ -763,7 +738,7 @@ test "a miss from an earlier build keeps its words, and rules out no name" with 
     write_file("game/campaign.save", attic_save)
     expect play("search bo gear key\nhistory") == """
       The Attic. Type help for the commands.
-      {missed}The gear deck has no card by that name.
+      {restart_banner}The gear deck has no card by that name.
       Your last move was number 1: The gear deck has no card by that name.
       Bo searches the gear deck and finds no card named key.
          1* The gear deck has no card by that name.
@@ -784,7 +759,7 @@ test "a colon or a control character is no name in an earlier campaign either" w
 }
 
 test "a second window is turned away until the first has died" with scenarios {
-  with_game(() => {
+  with_game(storm, () => {
     first = start_command("play game", has_terminal: true)
     type_line(first, "draw ann plot", "Look up.")
     expect first.stdout().ends_with("(ok when read) > ")
@@ -796,7 +771,7 @@ test "a second window is turned away until the first has died" with scenarios {
 }
 
 test "a missing or damaged save is reported, and left alone" with scenarios {
-  with_game(() => {
+  with_game(storm, () => {
     expect run_command("play nowhere") == failure("\"nowhere\": no such file or folder")
     write_file("empty/other", "")
     expect run_command("play empty") == failure("\"empty\" has no campaign")
@@ -808,18 +783,18 @@ test "a missing or damaged save is reported, and left alone" with scenarios {
 }
 
 test "every restart repeats each reveal in full, until the players say ok" with scenarios {
-  with_game(() => {
-    reveals = play("draw ann plot\ndraw bo plot\n").trim_prefix(welcome)
+  with_game(storm, () => {
+    reveals = play("draw ann plot\ndraw bo plot\n").trim_prefix(welcome(storm))
     expect reveals.contains("Look up.") and reveals.contains("Surprise!")
     _ = play("discard omen\nquit\n")
     last_move = "Your last move was number 3: Omen [omen] is discarded.\n"
-    expect play("") == "{welcome}{missed}{reveals}{last_move}"
+    expect play("") == "{welcome(storm)}{restart_banner}{reveals}{last_move}"
     expect play("ok").ends_with("Noted. Nothing so far will be repeated.\n")
-    expect play("") == "{welcome}{last_move}"
+    expect play("") == "{welcome(storm)}{last_move}"
 
     // Saying ok isn't a move, so it neither stops undo nor is taken back by it.
     expect play("undo").contains("Taken back: Omen [omen] is discarded.")
-    expect not play("").contains(missed)
+    expect not play("").contains(restart_banner)
   })
 }
 
@@ -827,7 +802,7 @@ type WayOut = end_of_input | quit | ctrl_c | hang_up | terminate | kill
 
 test "no way of leaving a sitting counts as ok, at a terminal or in a pipe" with scenarios {
   (way_out, has_terminal) = (each(WayOut.all), each(true, false))
-  with_game(() => {
+  with_game(storm, () => {
     process = start_command("play game", has_terminal: has_terminal)
     type_line(process, "draw ann plot", "Look up.")
     match way_out {
@@ -840,17 +815,18 @@ test "no way of leaving a sitting counts as ok, at a terminal or in a pipe" with
     }
 
     expect process.wait_for_exit(1s) is not none
-    expect play("").starts_with("{welcome}{missed}Ann draws Omen [omen].\n  | Look up.\n")
+    expect play("")
+      .starts_with("{welcome(storm)}{restart_banner}Ann draws Omen [omen].\n  | Look up.\n")
   })
 }
 
 test "at a terminal, the prompt asks for ok until it's typed" with scenarios {
-  with_game(() => {
+  with_game(storm, () => {
     result = run_command("play game", input: "peek plot\n\nokay\nok\n", has_terminal: true)
     asking = "(ok when read) > "
     expect result == CommandResult {
       stdout: """
-        {welcome}> You peek at Omen [omen].
+        {welcome(storm)}> You peek at Omen [omen].
           | Look up.
         {asking}{asking}That isn't a command. Type help for a list.
         {asking}Noted. Nothing so far will be repeated.
@@ -863,13 +839,14 @@ test "at a terminal, the prompt asks for ok until it's typed" with scenarios {
 
 test "a reveal that couldn't be printed stands, and an ok that was typed ahead is ignored"
     with scenarios {
-  with_game(() => {
+  with_game(storm, () => {
     process = start_command("play game")
-    expect becomes_true(1s, () => process.stdout() == welcome)
+    expect becomes_true(1s, () => process.stdout() == welcome(storm))
     process.close_output()
     process.type_text("draw ann plot\nok\n")
     expect process.wait_for_exit(1s) == 1
-    expect play("").starts_with("{welcome}{missed}Ann draws Omen [omen].\n  | Look up.\n")
+    expect play("")
+      .starts_with("{welcome(storm)}{restart_banner}Ann draws Omen [omen].\n  | Look up.\n")
   })
 }
 
@@ -884,14 +861,14 @@ test "whatever fails, what was shown is repeated, and the cards to come are the 
   // Each of these is a revelation. The third opens an envelope, shuffles a deck and draws from it.
   moves: List<Text> = ["peek loot", "draw ann plot", "draw bo plot", "draw ann loot 2"]
   look = "peek loot 20\nhistory\ntable\n"
-  with_game(() => {
+  with_game(storm, () => {
     write_file("twin/campaign.save", read_file_bytes("game/campaign.save") else panic("it's new"))
     undisturbed = run_command("play twin", input: moves.join("\n")).stdout
 
     shown = simulate(() => run_command("play game", input: moves.join("\n"))).stdout
     expect undisturbed.starts_with(shown)
     restart = play("")
-    expect restart.replace(missed, "").starts_with(shown)
+    expect restart.replace(restart_banner, "").starts_with(shown)
 
     // What the restart showed is as safe as what the first run did.
     power_loss()
@@ -903,12 +880,12 @@ test "whatever fails, what was shown is repeated, and the cards to come are the 
 }
 
 test "whatever fails, an outcome that was shown can't be swapped for another" with scenarios {
-  at_the_ford(() => {
+  with_game(ford, () => {
     _ = play("draw ann road\nchoose swim\ndraw ann road\nok")
     shown = simulate(() => run_command("play game", input: "choose knock")).stdout
     power_loss()
     retry = play("undo\nchoose wait\ncard gate")
-    has_knocked = retry.contains("{missed}Ann chooses knock")
+    has_knocked = retry.contains("{restart_banner}Ann chooses knock")
     expect has_knocked or not shown.contains("Ann chooses")
     expect retry.contains("A note slides under the door.") == has_knocked
     expect retry.contains("Ann chooses wait") == not has_knocked
@@ -916,7 +893,7 @@ test "whatever fails, an outcome that was shown can't be swapped for another" wi
 }
 
 test "a choice that can't be saved isn't shown, and still waits" with scenarios {
-  at_the_ford(() => {
+  with_game(ford, () => {
     _ = play("draw ann road")
     process = start_command("play game")
     expect becomes_true(1s, () => process.stdout().ends_with(ferry_waits))
@@ -931,7 +908,7 @@ test "a choice that can't be saved isn't shown, and still waits" with scenarios 
 
 test "a move, an undo or an ok is saved whole or not at all" with scenarios {
   input = each("draw bo plot", "undo", "ok")
-  with_game(() => {
+  with_game(storm, () => {
     _ = play("draw ann plot\ndiscard omen")
     check_all_or_nothing("play game", input: input, reads: ["play game"])
   })
@@ -949,13 +926,13 @@ test "a new campaign is saved whole or not at all" with scenarios {
 }
 
 test "a draw that can't be saved isn't shown" with scenarios {
-  with_game(() => {
+  with_game(storm, () => {
     process = start_command("play game")
-    expect becomes_true(1s, () => process.stdout() == welcome)
+    expect becomes_true(1s, () => process.stdout() == welcome(storm))
     set_disk_fault(each(:full, :error))
     process.type_text("draw ann plot\n")
     expect process.wait_for_exit(1s) == 1
-    expect process.stdout() == welcome
+    expect process.stdout() == welcome(storm)
     expect process.stderr().contains("couldn't save") and not process.stderr().contains("Omen")
     set_disk_fault(:ok)
     expect play("draw ann plot").contains("Ann draws Omen")
@@ -964,6 +941,7 @@ test "a draw that can't be saved isn't shown" with scenarios {
 
 test "two sittings at once act as if one came after the other" with scenarios {
   with_game(
+    storm,
     () => check_concurrent(
       "play game",
       "play game",
@@ -971,7 +949,7 @@ test "two sittings at once act as if one came after the other" with scenarios {
       busy: ["another window"],
       first_input: "draw ann plot",
       second_input: "peek plot 1",
-    )
+    ),
   )
 }
 
