@@ -53,3 +53,42 @@ test "a colon or a control character is no name in an earlier campaign either" w
       .ends_with("{not_in_gear}Taken back: The gear deck is shuffled.\n")
   })
 }
+
+// The build that saved this had other names in its code for the events that find or destroy a
+// hidden card. It showed these words for the lines below.
+const cellar_save: [u8] = embed "../../test/golden/cellar.save"
+
+test "a campaign from an earlier build keeps its finds, its misses and its undo" with scenarios {
+  on_machine(() => {
+    write_file("game/campaign.save", cellar_save)
+    expect play("undo\nsearch ann stairs gull\ndiscard [[odd]]\nreshuffle stairs\npeek stairs 3\n")
+      == """
+        The Cellar. Type help for the commands.
+        {restart_banner}Ann draws Loose Step [step].
+          | It tips.
+          | When drawn: draw from stairs, discard step.
+        Ann draws A Rat [rat].
+          | When drawn: destroy cheese, draw from well.
+        Cheese [cheese] is searched out and destroyed.
+          | Ripe.
+        The well deck is empty, so nothing is drawn.
+        Loose Step [step] is discarded.
+        Bo opens the larder envelope.
+          | Mostly crumbs.
+        Bo finds Jam [jam], which belongs to the stairs deck.
+        Bo searches the stairs deck and finds no card named gull.
+        Bo searches the stairs deck and finds Odd Key [[odd]].
+        Your last move was number 5: Jam [jam] is discarded.
+        Taken back: Jam [jam] is discarded.
+        The stairs deck has no card by that name.
+        Odd Key [[odd]] is discarded.
+        The stairs deck is shuffled with its discards.
+        You peek at Odd Key [[odd]].
+        You peek at Lamp [lamp].
+        You peek at Loose Step [step].
+          | It tips.
+          | When drawn: draw from stairs, discard step.
+
+        """
+  })
+}
