@@ -1,6 +1,7 @@
 // What the publisher printed: the decks, envelopes and cards of a campaign. It never changes.
 import bytes { Bytes }
 import unicode
+import ./names
 
 pub type CardId = index of Definitions.cards
 pub type DeckId = index of Definitions.decks
@@ -46,7 +47,10 @@ pub data OptionId { source: Source, number: Size }
 pub fn Definitions.option(self, id: OptionId) -> read Option { @face(id.source).options[id.number] }
 
 pub fn Face.find_option(self, name: Str) -> Size? {
-  @options.find_where(option => unicode.name_key(option.name) == unicode.name_key(name))
+  claim result
+    == @options.find_where(option => unicode.name_key(option.name) == unicode.name_key(name))
+
+  names.find(@options, name, option => option.name)
 }
 
 pub fn Definitions.face(self, source: Source) -> read Face {
@@ -87,22 +91,12 @@ pub data Card {
 
 // A card could have this name. That goes by the file's rules, since the cards are a secret.
 pub fn Definitions.allows_name(self, name: Str) -> Bool {
-  if name.is_empty() or is_this(name) { return false }
-  if @has_plain_names and name.chars.any(char => char.is_space() or is_invisible(char)) {
-    return false
-  }
-
-  not name.chars.any(char => char == ':' or char.is_unsafe_to_print())
+  flaw = names.card_flaw(name) else return true
+  flaw.was_once_allowed and not @has_plain_names
 }
 
-pub fn is_this(name: Str) -> Bool { unicode.name_key(name) == "this" }
-
-// Word processors leave these in words, where players can neither see nor type them.
-pub fn is_invisible(char: Char) -> Bool { char is '\u{ad}' | '\u{200b}' | '\u{2060}' | '\u{feff}' }
-
 pub fn Definitions.find_card(self, among: [CardId], name: Str) -> CardId? {
-  key = unicode.name_key(name)
-  among.first_where(card => unicode.name_key(@cards[card].name) == key)
+  among[try names.find(among, name, card => @cards[card].name)]
 }
 
 // The envelope that a card starts in, and where the card goes when that's opened.

@@ -2,8 +2,9 @@
 import unicode
 import ./definitions {
   Card, CardId, Deck, DeckId, Definitions, Destination, Effect, Envelope, EnvelopeId, Face, Option,
-  Options, Sealed, is_invisible, is_this,
+  Options, Sealed,
 }
+import ./names
 
 pub data Mistake { line_number: Int, problem: Problem }
 
@@ -156,11 +157,20 @@ fn Reader.declare(edit self, statement: Statement) {
   match statement {
     :deck(deck) => @decks.add(deck.name)
     :envelope(envelope) => @envelopes.add(envelope.name)
-    :card(heading) if is_this(heading.name) => fail Problem.reserved_name
-    :card(heading) if heading.name.chars.any(is_invisible) => fail Problem.invisible_name
-    :card(heading) => @cards.add(heading.name)
+    :card(heading) => {
+      if names.card_flaw(heading.name) is some(flaw) { fail problem_for(flaw) }
+      @cards.add(heading.name)
+    }
     :option(_, _, _) | :text(_) | :effect(_, _) => {}
   }
+}
+
+// Only the first two can come up today, since a line with any other isn't read as a card's heading.
+table problem_for(flaw: names.Flaw) -> Problem {
+  :reserved                  => :reserved_name
+  :invisible                 => :invisible_name
+  :unprintable               => :unprintable
+  :empty or :colon or :space => :unknown_line
 }
 
 fn Reader.define(edit self, statement: Statement) {
@@ -249,6 +259,6 @@ fn Reader.envelope_named(self, name: Str) -> EnvelopeId {
 }
 
 fn Reader.card_named(self, name: Str) -> CardId {
-  if is_this(name) { return @card else fail Problem.unknown_card }
+  if names.is_this(name) { return @card else fail Problem.unknown_card }
   CardId(@cards.number(name, :unknown_card))
 }

@@ -5,6 +5,7 @@ import system
 import ./campaign { Campaign }
 import ./definitions { Definitions }
 import ./definitions_file
+import ./names
 import ./saves
 import ./session
 import ./setup { Setup }
@@ -71,7 +72,7 @@ fn start(file: Path, folder: Path, players: [Text]) {
       and io.printed() == "{definitions.title} is shuffled and ready to play.\n".bytes
   }
 
-  if not setup.are_good_names(players) {
+  if not names.suit_players(players) {
     fail error.other("each player needs a one-word name of their own")
   }
 

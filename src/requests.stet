@@ -3,6 +3,7 @@ import unicode
 import ./campaign { Campaign }
 import ./definitions { CardId, DeckId, EnvelopeId }
 import ./moves { Count, Move }
+import ./names
 import ./setup { PlayerId }
 
 pub table Verb | word: Str   | operands: Str         | purpose: Str {
@@ -94,22 +95,20 @@ fn parse_count(word: Str) -> Count {
   Count.of(number) else fail Misreading.bad_count
 }
 
-fn is_named(name: Str, word: Str) -> Bool { unicode.name_key(name) == unicode.name_key(word) }
-
 fn find_player(campaign: Campaign, word: Str) -> PlayerId {
   players = campaign.setup.players
-  PlayerId(players.find_where(name => is_named(name, word)) else fail Misreading.unknown_player)
+  PlayerId(names.find(players, word, name => name) else fail Misreading.unknown_player)
 }
 
 fn find_deck(campaign: Campaign, word: Str) -> DeckId {
   decks = campaign.setup.definitions.decks
-  DeckId(decks.find_where(deck => is_named(deck.name, word)) else fail Misreading.unknown_deck)
+  DeckId(names.find(decks, word, deck => deck.name) else fail Misreading.unknown_deck)
 }
 
 fn find_envelope(campaign: Campaign, word: Str) -> EnvelopeId {
   envelopes = campaign.setup.definitions.envelopes
-  found = envelopes.find_where(envelope => is_named(envelope.name, word))
-  EnvelopeId(found else fail Misreading.unknown_envelope)
+  number = names.find(envelopes, word, envelope => envelope.name)
+  EnvelopeId(number else fail Misreading.unknown_envelope)
 }
 
 fn find_card(campaign: Campaign, word: Str) -> CardId {

@@ -1,0 +1,45 @@
+// The rules for names: when two are the same, and what a card or a player may be called.
+import unicode
+
+// Returns the position of the first item that has this name. Two names are the same if they have
+// the same name_key, which ignores case, spaces at either end and how an accent was typed.
+pub fn find<T>(items: [T], name: Str, name_of: fn(T) -> Str) -> Size? {
+  wanted = unicode.name_key(name)
+  items.find_where(item => unicode.name_key(name_of(item)) == wanted)
+}
+
+// In the publisher's file, this word stands for the card that's being described.
+pub fn is_this(name: Str) -> Bool { unicode.name_key(name) == "this" }
+
+// Why a card can't have a name.
+pub table Flaw | was_once_allowed: Bool {
+  empty        | false
+  reserved     | false
+  colon        | false
+  unprintable  | false
+  space        | true
+  invisible    | true
+}
+
+// The flaws that earlier builds allowed come last, so that they can't hide one of the others.
+pub fn card_flaw(name: Str) -> Flaw? {
+  if name.is_empty() { return :empty }
+  if is_this(name) { return :reserved }
+  if name.has(':') { return :colon }
+  if name.chars.any(char => char.is_unsafe_to_print()) { return :unprintable }
+  if name.chars.any(char => char.is_space()) { return :space }
+  if name.chars.any(is_invisible) { :invisible } else { none }
+}
+
+// Word processors leave these in words, where players can neither see nor type them.
+fn is_invisible(char: Char) -> Bool { char is '\u{ad}' | '\u{200b}' | '\u{2060}' | '\u{feff}' }
+
+// A move names its player by one word, in any case.
+pub fn suit_players(names: [Text]) -> Bool {
+  Set.of(names.map(name => unicode.name_key(name))).size == names.size
+    and names.all(name => is_word(name))
+}
+
+fn is_word(name: Str) -> Bool {
+  not name.is_empty() and not name.chars.any(char => char.is_space() or char.is_unsafe_to_print())
+}
