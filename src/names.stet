@@ -8,6 +8,13 @@ pub fn find<T>(items: [T], name: Str, name_of: fn(T) -> Str) -> Size? {
   items.find_where(item => unicode.name_key(name_of(item)) == wanted)
 }
 
+// A card's name is printed in brackets, so players may type it that way. A pasted word can have a
+// no-break space outside them, where it would hide a bracket, or inside, where it would be a flaw.
+pub fn without_brackets(word: Str) -> Str {
+  bracketed = unicode.trim(word)
+  unicode.trim(bracketed.strip_prefix("[")?.strip_suffix("]") else bracketed)
+}
+
 // In the publisher's file, this word stands for the card that's being described.
 pub fn is_this(name: Str) -> Bool { unicode.name_key(name) == "this" }
 

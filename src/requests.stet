@@ -1,5 +1,6 @@
 // Reads the lines that players type.
 import unicode
+import ./board { End }
 import ./campaign { Campaign }
 import ./definitions { CardId, DeckId, EnvelopeId }
 import ./moves { Count, Move }
@@ -43,16 +44,17 @@ pub type Misreading =
 
 pub fn parse(campaign: Campaign, line: Str) -> Request fails Misreading {
   // Nothing else that players type stops a reveal from being repeated.
-  claim if succeeds and result is :confirm { unicode.name_key(line).words().list() is ["ok"] }
+  claim if succeeds and result is :confirm {
+    unicode.trim(line).words().list() is [word] and unicode.fold_full(word) == "ok"
+  }
 
   // Players can only name a card that they've seen. A search keeps the name as a word.
   claim if succeeds and result is :look(:card(card)) { campaign.board.seen.has(card) }
   claim if succeeds and result is :move(move) { move.is_public(campaign.board) }
 
-  folded = unicode.name_key(line)
-  words = folded.words().list()
-  word = words.first() else fail Misreading.unknown_verb
-  verb = Verb.all.first_where(verb => verb.word == word) else fail Misreading.unknown_verb
+  // Only ASCII spaces end a word, since a name in an earlier build's campaign may have any other.
+  words = unicode.trim(line).words().list()
+  verb = find_verb(words.first() else fail Misreading.unknown_verb)
   match (verb, words[1..]) {
     (:draw, [player, deck]) =>
       :move(:draw(find_player(campaign, player), find_deck(campaign, deck), 1))
@@ -60,23 +62,24 @@ pub fn parse(campaign: Campaign, line: Str) -> Request fails Misreading {
       :move(:draw(find_player(campaign, player), find_deck(campaign, deck), parse_count(count)))
     (:peek, [deck]) => :move(:peek(find_deck(campaign, deck), 1))
     (:peek, [deck, count]) => :move(:peek(find_deck(campaign, deck), parse_count(count)))
-    (:search, [player, deck, _]) => {
-      // A miss prints the name, and folding would have respelled it, as with ss for ß.
-      typed = unicode.trim(line).words().last() else panic("the line has four words")
-      name = unicode.lower(card_name(typed))
+    (:search, [player, deck, card]) => {
+      // A miss prints this name, so it isn't folded, which would respell ß as ss.
+      name = unicode.lower(names.without_brackets(card))
       :move(:search(find_player(campaign, player), find_deck(campaign, deck), name))
     }
     (:discard, [card]) => :move(:discard(find_card(campaign, card)))
     (:give, [card, player]) =>
       :move(:give(find_card(campaign, card), find_player(campaign, player)))
-    (:put_back, [card, "top"]) => :move(:put_back(find_card(campaign, card), :top))
-    (:put_back, [card, "bottom"]) => :move(:put_back(find_card(campaign, card), :bottom))
+    (:put_back, [card, word]) => {
+      end = End.from_name(unicode.fold_full(word)) else fail Misreading.usage(verb)
+      :move(:put_back(find_card(campaign, card), end))
+    }
     (:destroy, [card]) => :move(:destroy(find_card(campaign, card)))
     (:shuffle, [deck]) => :move(:shuffle(find_deck(campaign, deck)))
     (:reshuffle, [deck]) => :move(:reshuffle(find_deck(campaign, deck)))
     (:open, [player, envelope]) =>
       :move(:open(find_player(campaign, player), find_envelope(campaign, envelope)))
-    (:choose, [option]) => :move(:choose(option))
+    (:choose, [option]) => :move(:choose(unicode.name_key(option)))
     (:undo, []) => :undo
     (:confirm, []) => :confirm
     (:overview, []) => :look(:overview)
@@ -88,6 +91,11 @@ pub fn parse(campaign: Campaign, line: Str) -> Request fails Misreading {
     (:quit, []) => :quit
     else => fail Misreading.usage(verb)
   }
+}
+
+fn find_verb(word: Str) -> Verb {
+  folded = unicode.fold_full(word)
+  Verb.all.first_where(verb => verb.word == folded) else fail Misreading.unknown_verb
 }
 
 fn parse_count(word: Str) -> Count {
@@ -115,11 +123,6 @@ fn find_card(campaign: Campaign, word: Str) -> CardId {
   claim if succeeds { campaign.board.seen.has(result) }
 
   seen = campaign.board.seen.keys()
-  campaign.setup.definitions.find_card(seen, card_name(word)) else fail Misreading.unseen_card
-}
-
-// A card's name is printed in brackets, so players may type it that way.
-fn card_name(word: Str) -> Str {
-  name = unicode.trim(word)
-  unicode.trim(name.strip_prefix("[")?.strip_suffix("]") else name)
+  campaign.setup.definitions.find_card(seen, names.without_brackets(word))
+    else fail Misreading.unseen_card
 }

@@ -39,6 +39,12 @@ expect request("seen") == :look(:seen)
 expect request("history") == :look(:history)
 expect request("help") == :look(:help)
 
+// A command's own words may be in any case, but another kind of space doesn't end one.
+expect request("RETURN a Top") == :move(:put_back(a, :top))
+expect request("\u{a0}shuf\u{fb02}e d\u{a0}") == :move(:shuffle(deck))
+expect request("shuffle\u{a0} d") fails :unknown_verb
+expect request(each("return a \u{a0}top", "return zebra middle")) fails :usage(:put_back)
+
 expect request("ok then") fails :usage(:confirm)
 expect request("draw {each("an", "anna")} d") fails :unknown_player
 
