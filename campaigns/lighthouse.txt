@@ -1,4 +1,5 @@
-# A short campaign that uses every feature of the format. Players: stop reading here.
+# A short campaign that uses every feature of the format but "then shuffle".
+# Players: stop reading here.
 campaign The Drowned Light
 
 deck story in order

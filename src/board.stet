@@ -304,8 +304,11 @@ pub type Rewind {
   changed: Map<Int, Spot>,
   next_height: Int,
   shuffles: Int,
-  pub readonly answered: List<Choice> = [],  // These go back to the front of the queue.
-  pub readonly still_waiting: Size = 0,  // The move left all but this many of the waiting choices.
+  // The choices that the move answered, which go back to the front of the queue.
+  pub readonly answered: List<Choice> = [],
+  // How many of the choices that waited before the move were still waiting after it. Undo keeps
+  // that many from the front of the queue, and drops the rest, which the move added.
+  pub readonly still_waiting: Size = 0,
 }
 
 pub Rewind is Bytes

@@ -128,7 +128,7 @@ pub fn Campaign.play(edit self, move: Move) fails moves.Refusal uses nothing {
   claim if succeeds
       and move is :search(_, deck, name)
       and (old @board).misses.has(Miss(deck, name)) {
-    @history.last() is some(turn) and turn.events is [:searched_out(_, _)]
+    @history.last() is some(turn) and turn.events is [:found_by_search(_, _)]
   }
 
   before = copy @board

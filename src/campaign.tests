@@ -203,18 +203,18 @@ fn home(card: CardId) -> DeckId {
 // Returns true if the event was news.
 fn Observer.hear(edit self, event: Event) -> Bool {
   match event {
-    :drew(player, card) | :received(player, card) | :found(player, card) =>
+    :drew(player, card) | :received(player, card) | :found_in_envelope(player, card) =>
       @see(card, :hand(player))
     :peeked(card) | :put_back(card, _) => @see(card, :deck(home(card)))
     :discarded(card) => @see(card, :discards(home(card)))
-    :destroyed(card) | :lost(card) => @see(card, :destroyed)
+    :destroyed(card) | :destroyed_face_down(card) => @see(card, :destroyed)
     :shuffled(into) => @mix(:deck(into), into)
     :reshuffled(into) => @mix(:discards(into), into)
     :added(into, _) => @mix(:envelope(EnvelopeId(1)), into)
     :opened(_, _) => true
     :ran_out(_) | :effects_skipped(_) => false
     :chose(_, _) => panic("the tiny games have no options")
-    :searched_out(_, _) | :searched_in_vain(_) | :missed(_, _, _) =>
+    :found_by_search(_, _) | :missed_in_old_save(_) | :missed(_, _, _) =>
       panic("the tiny games have no searches")
   }
 }

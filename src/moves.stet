@@ -1,4 +1,5 @@
 // The moves that players can make, and what each does to the board.
+import bytes { Bytes }
 import unicode
 import ./board {
   Board, Choice, End, Miss, Pile, all_have_options, can_follow, is_shown, keeps_choices,
@@ -48,25 +49,32 @@ pub type Event =
   | shuffled(DeckId)
   | reshuffled(DeckId)
   | opened(PlayerId, EnvelopeId)
-  | found(PlayerId, CardId)     // It was in the envelope.
-  | added(DeckId, count: Size)  // These were in the envelope too, and haven't been shown.
-  | lost(CardId)                // An effect destroyed it while it was face down.
+  | found_in_envelope(PlayerId, CardId)
+  | added(DeckId, count: Size)   // These were in the envelope too, and haven't been shown.
+  | destroyed_face_down(CardId)  // Only an effect does this, and it shows the card.
   | ran_out(DeckId)
   | effects_skipped(CardId)
   | chose(PlayerId, OptionId)
-  | searched_out(PlayerId, CardId)
-  | searched_in_vain(DeckId)  // A miss that an earlier build saved, without its name.
+  | found_by_search(PlayerId, CardId)
   | missed(PlayerId, DeckId, name: Text)
+  | missed_in_old_save(DeckId)  // No move reports this now. Earlier builds didn't keep the name.
+
+// Saves still know these cases by their first names.
+pub Event is Bytes {
+  found_in_envelope as "found"
+  destroyed_face_down as "lost"
+  found_by_search as "searched_out"
+  missed_in_old_save as "searched_in_vain"
+}
 
 // The card that the event tells the players about.
 pub spec fn Event.card(self) -> CardId? {
   match self {
-    :drew(_, card) | :received(_, card) | :found(_, card) | :put_back(card, _) => card
-    :peeked(card) | :discarded(card) | :destroyed(card) | :lost(card) | :effects_skipped(card) =>
-      card
-    :searched_out(_, card) => card
+    :drew(_, card) | :received(_, card) | :found_in_envelope(_, card) | :put_back(card, _) => card
+    :peeked(card) | :discarded(card) | :destroyed(card) | :destroyed_face_down(card) => card
+    :effects_skipped(card) | :found_by_search(_, card) => card
     :shuffled(_) | :reshuffled(_) | :opened(_, _) | :added(_, _) | :ran_out(_) => none
-    :searched_in_vain(_) | :missed(_, _, _) => none
+    :missed_in_old_save(_) | :missed(_, _, _) => none
     :chose(_, _) => none  // It names its card, but doesn't say where that is.
   }
 }
@@ -74,7 +82,7 @@ pub spec fn Event.card(self) -> CardId? {
 // The event names no card that was face down on this board, opens no envelope, shows no new
 // outcome, and rules no card out of a deck.
 pub spec fn Event.is_old_news(self, board: Board) -> Bool {
-  self is not :opened(_, _) | :searched_in_vain(_) | :missed(_, _, _)
+  self is not :opened(_, _) | :missed_in_old_save(_) | :missed(_, _, _)
     and (if self is :chose(_, option) { board.chosen.has(option) })
     and if @card() is some(card) { board.has(card) and board.spot(card).is_face_up }
 }
@@ -152,7 +160,7 @@ pub spec fn searches(
   is_revelation = after.revelations > before.revelations
   after.waiting == before.waiting
     and identical(after.opened, before.opened)
-    and if events is [:searched_out(finder, card)] {
+    and if events is [:found_by_search(finder, card)] {
       finder == player
         and lies_in(definitions, before, card, deck, name)
         and after.spot(card).pile == :hand(player)
@@ -457,7 +465,7 @@ fn open(
       decks.add(printed.deck)
     } else {
       board.put(card, :hand(player))
-      events.push(:found(player, card))
+      events.push(:found_in_envelope(player, card))
     }
   }
 
@@ -526,7 +534,7 @@ fn search(
 
   if definitions.find_card(board.cards_in(:deck(deck)), name) is some(card) {
     board.put(card, :hand(player))
-    [:searched_out(player, card)]
+    [:found_by_search(player, card)]
   } else {
     board.rule_out(Miss(deck, name))
     [:missed(player, deck, name)]
@@ -547,7 +555,7 @@ fn destroy(edit board: Board, card: CardId) -> List<Event> {
 
   was_face_up = board.spot(card).is_face_up
   board.put(card, :destroyed)
-  if was_face_up { [:destroyed(card)] } else { [:lost(card)] }
+  if was_face_up { [:destroyed(card)] } else { [:destroyed_face_down(card)] }
 }
 
 fn shuffle(edit board: Board, deck: DeckId) -> List<Event> {

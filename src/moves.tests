@@ -69,8 +69,14 @@ test "effects happen in order, and each is finished before the next" {
       then draw d
     card c: C
     """)
-  expect game.make(:draw(ann, deck, 1))
-    == [:drew(ann, a), :drew(ann, b), :discarded(b), :lost(c), :ran_out(deck), :destroyed(a)]
+  expect game.make(:draw(ann, deck, 1)) == [
+    :drew(ann, a),
+    :drew(ann, b),
+    :discarded(b),
+    :destroyed_face_down(c),
+    :ran_out(deck),
+    :destroyed(a),
+  ]
   expect game.board.cards_in(:destroyed) == [a, c]
 }
 
@@ -85,7 +91,7 @@ test "an envelope opens once, and shows only the cards that go to a hand" {
     card c into d: C
     """)
   expect game.make(:open(bo, letter))
-    == [:opened(bo, letter), :found(bo, b), :added(deck, 1), :discarded(b)]
+    == [:opened(bo, letter), :found_in_envelope(bo, b), :added(deck, 1), :discarded(b)]
   expect game.board.cards_in(:deck(deck)).sorted() == [a, c] and game.board.seen.keys() == [b]
   expect game.make(:open(bo, letter)) fails :already_open(_)
 }
@@ -115,7 +121,7 @@ test "only an effect opens a locked envelope, and a peek sets off no effect" {
 
 test "a card that was destroyed in its envelope stays destroyed when that's opened" {
   var game = Game("deck d\ncard a: A\nthen destroy b\nenvelope letter: L\ncard b into d: B")
-  expect game.make(:draw(ann, deck, 1)) == [:drew(ann, a), :lost(b)]
+  expect game.make(:draw(ann, deck, 1)) == [:drew(ann, a), :destroyed_face_down(b)]
   expect game.make(:open(ann, letter)) == [:opened(ann, letter)]
   expect game.board.cards_in(:destroyed) == [b]
 }
@@ -228,10 +234,10 @@ test "an option needs its card in any hand, and its effects are one new chain fo
 test "a search takes one card from anywhere in the deck, and sets nothing off" {
   var game = Game("deck d in order\ncard a: A\ncard Bell: B\nthen draw d\noption x: X\ncard c: C")
   _ = game.make(:peek(deck, 1))
-  expect game.make(:search(bo, deck, "bELL")) == [:searched_out(bo, b)]
+  expect game.make(:search(bo, deck, "bELL")) == [:found_by_search(bo, b)]
   expect game.board.cards_in(:hand(bo)) == [b] and game.board.waiting.is_empty()
   expect game.board.in_sight(:deck(deck)) == [a, none] and game.board.revelations == 2
-  expect game.make(:search(ann, deck, "a")) == [:searched_out(ann, a)]
+  expect game.make(:search(ann, deck, "a")) == [:found_by_search(ann, a)]
   expect game.board.revelations == 2
 }
 
@@ -274,10 +280,10 @@ test "a miss is news once, until an envelope adds cards to that deck" {
   g = CardId(4)
   _ = game.make(:discard(g))
   _ = game.make(:reshuffle(deck))
-  expect game.make(:search(ann, deck, "g")) == [:searched_out(ann, g)]
+  expect game.make(:search(ann, deck, "g")) == [:found_by_search(ann, g)]
   expect game.make(:search(ann, deck, "c")) fails :not_in_deck(_)
   _ = game.make(:open(bo, letter))
-  expect game.make(:search(ann, deck, "c")) == [:searched_out(ann, c)]
+  expect game.make(:search(ann, deck, "c")) == [:found_by_search(ann, c)]
 }
 
 test "a miss covers every way of writing the name" {

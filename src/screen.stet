@@ -72,14 +72,14 @@ fn sentence(setup: Setup, event: Event) -> Text {
     :peeked(card) => "You peek at {setup.card_label(card)}."
     :discarded(card) => "{setup.card_label(card)} is discarded."
     :destroyed(card) => "{setup.card_label(card)} is destroyed."
-    :lost(card) => "{setup.card_label(card)} is searched out and destroyed."
+    :destroyed_face_down(card) => "{setup.card_label(card)} is searched out and destroyed."
     :received(player, card) => "{setup.players[player]} takes {setup.card_label(card)}."
     :put_back(card, end) => "{setup.card_label(card)} goes on the {end.name} of its deck."
     :shuffled(deck) => "The {setup.deck_name(deck)} deck is shuffled."
     :reshuffled(deck) => "The {setup.deck_name(deck)} deck is shuffled with its discards."
     :opened(player, envelope) =>
       "{setup.players[player]} opens the {setup.envelope_name(envelope)} envelope."
-    :found(player, card) => {
+    :found_in_envelope(player, card) => {
       // Otherwise a discard, which can be undone, would be the first to show the card's deck.
       deck = setup.deck_name(setup.definitions.cards[card].deck)
       "{setup.players[player]} finds {setup.card_label(card)}, which belongs to the {deck} deck."
@@ -92,11 +92,11 @@ fn sentence(setup: Setup, event: Event) -> Text {
       name = setup.definitions.option(id).name
       "{setup.players[player]} chooses {name} for {source_label(setup, id.source)}."
     }
-    :searched_out(player, card) => {
+    :found_by_search(player, card) => {
       deck = setup.deck_name(setup.definitions.cards[card].deck)
       "{setup.players[player]} searches the {deck} deck and finds {setup.card_label(card)}."
     }
-    :searched_in_vain(deck) => not_in_deck(setup, deck)
+    :missed_in_old_save(deck) => not_in_deck(setup, deck)
     :missed(player, id, name) => {
       deck = setup.deck_name(id)
       "{setup.players[player]} searches the {deck} deck and finds no card named {name}."
@@ -110,13 +110,16 @@ fn not_in_deck(setup: Setup, deck: DeckId) -> Text {
 
 fn face_shown(setup: Setup, event: Event) -> Text {
   match event {
-    :drew(_, card) | :peeked(card) | :lost(card) | :found(_, card) | :searched_out(_, card) =>
-      face_text(setup, :card(card))
+    :drew(_, card)
+      | :peeked(card)
+      | :destroyed_face_down(card)
+      | :found_in_envelope(_, card)
+      | :found_by_search(_, card) => face_text(setup, :card(card))
     :opened(_, envelope) => face_text(setup, :letter(envelope))
     :chose(_, option) => outcome_text(setup, option, "  | ")
     :discarded(_) | :destroyed(_) | :received(_, _) | :put_back(_, _) | :effects_skipped(_) => ""
     :shuffled(_) | :reshuffled(_) | :added(_, _) | :ran_out(_) => ""
-    :searched_in_vain(_) | :missed(_, _, _) => ""
+    :missed_in_old_save(_) | :missed(_, _, _) => ""
   }
 }
 

@@ -222,7 +222,7 @@ test "what turns no card over takes one line" {
     (:shuffled(deck), "The d deck is shuffled."),
     (:reshuffled(deck), "The d deck is shuffled with its discards."),
     (:added(deck, 2), "The d deck gains 2 cards, unseen, and is shuffled."),
-    (:searched_in_vain(deck), "The d deck has no card by that name."),
+    (:missed_in_old_save(deck), "The d deck has no card by that name."),
     (:missed(bo, deck, "key"), "Bo searches the d deck and finds no card named key."),
   )
   turn = Turn { events: [event], is_revelation: false }

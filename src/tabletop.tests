@@ -121,7 +121,7 @@ fn Tabletop.play(edit self, move: Move, take draws: List<CardId>) {
     :reshuffle(deck) => @mix(@cards(:discards(deck)), deck, :reshuffled(deck))
     :choose(name) => @choose(@offered(name) else panic("it would have been refused"))
     :search(player, deck, name) => if @in_deck(deck, name) is some(card) {
-      @lay(card, :hand(player), :searched_out(player, card))
+      @lay(card, :hand(player), :found_by_search(player, card))
     } else {
       (@events, @is_news) = ([:missed(player, deck, name)], true)
       @missed.get_or_insert(deck, []).push(name)
@@ -173,7 +173,11 @@ fn Tabletop.follow(edit self, player: PlayerId, effect: Effect, edit drawn: List
       @lay(card, :discards(@home(card)), :discarded(card))
     }
     :destroy(card) => if @pile_of(card) is not :destroyed {
-      @lay(card, :destroyed, if @known.has(card) { :destroyed(card) } else { :lost(card) })
+      @lay(
+        card,
+        :destroyed,
+        if @known.has(card) { :destroyed(card) } else { :destroyed_face_down(card) },
+      )
     }
     :shuffle(deck) => @mix([], deck, :shuffled(deck))
     :reshuffle(deck) => @mix(@cards(:discards(deck)), deck, :reshuffled(deck))
@@ -188,7 +192,7 @@ fn Tabletop.open(edit self, player: PlayerId, envelope: EnvelopeId) {
   if @face(letter).options.size > 0 { @queue.push(Choice { player, source: letter }) }
   for card in @cards(:envelope(envelope)) {
     if @definitions.cards[card].sealed?.destination == :hand {
-      @lay(card, :hand(player), :found(player, card))
+      @lay(card, :hand(player), :found_in_envelope(player, card))
     }
   }
 
