@@ -5,7 +5,10 @@ import ./board {
   Board, Choice, Miss, Rewind, Secret, all_have_options, keeps_choices, keeps_destroyed,
 }
 import ./definitions { CardId, DeckId }
-import ./moves { Event, Move }
+import ./events { Event }
+import ./fair_play { keeps_misses, lies_in, searches, uncovers }
+import ./moves { Move }
+import ./refusals { Refusal }
 import ./setup { PlayerId, Setup }
 
 // A move that was made, as the players were told of it.
@@ -82,8 +85,8 @@ pub fn Campaign.new(take setup: Setup, take secret: Secret) -> Campaign {
   Campaign { setup, board }
 }
 
-pub fn Campaign.play(edit self, move: Move) fails moves.Refusal uses nothing {
-  claim fails == (moves.refusal(old @setup.definitions, old @board, move) is not none)
+pub fn Campaign.play(edit self, move: Move) fails Refusal uses nothing {
+  claim fails == (refusals.refusal(old @setup.definitions, old @board, move) is not none)
   claim if fails { identical(self, old self) }
   claim if succeeds {
     @history.last() is some(turn)
@@ -104,7 +107,7 @@ pub fn Campaign.play(edit self, move: Move) fails moves.Refusal uses nothing {
 
   claim if succeeds {
     @history.last() is some(turn)
-      and moves.uncovers(@setup.definitions, old @board, @board, move, turn.events)
+      and uncovers(@setup.definitions, old @board, @board, move, turn.events)
   }
 
   // A new outcome can't be taken back.
@@ -115,8 +118,8 @@ pub fn Campaign.play(edit self, move: Move) fails moves.Refusal uses nothing {
   claim if succeeds {
     @history.last() is some(turn)
       and turn.is_revelation == (@board.revelations > old @board.revelations)
-      and moves.searches(@setup.definitions, old @board, @board, move, turn.events)
-      and moves.keeps_misses(@setup.definitions, old @board, @board, turn.events)
+      and searches(@setup.definitions, old @board, @board, move, turn.events)
+      and keeps_misses(@setup.definitions, old @board, @board, turn.events)
   }
 
   // No search brings back a destroyed card, or takes one out of an envelope or a discard pile.
@@ -186,7 +189,7 @@ pub fn is_undone_exactly(before: Campaign, move: Move, says_ok: Bool) -> ProofOn
 pub proof fn can_be_answered(campaign: Campaign, choice: Choice) {
   require campaign.board.waiting.first() == choice
   claim any option in campaign.setup.definitions.face(choice.source).options {
-    moves.refusal(campaign.setup.definitions, campaign.board, :choose(option.name)) is none
+    refusals.refusal(campaign.setup.definitions, campaign.board, :choose(option.name)) is none
   }
 }
 
@@ -201,12 +204,12 @@ pub proof fn can_be_found(
 ) {
   require campaign.board.waiting.is_empty(), campaign.has_true_misses()
   require campaign.board.seen.has(card) or campaign.setup.definitions.allows_name(name)
-  require moves.lies_in(campaign.setup.definitions, campaign.board, card, deck, name)
+  require lies_in(campaign.setup.definitions, campaign.board, card, deck, name)
   require unicode.name_key(campaign.setup.definitions.cards[card].name) returns _
   require every other: CardId, printed in campaign.setup.definitions.cards {
     other == card or unicode.name_key(printed.name) != unicode.name_key(name)
   }
 
-  claim moves.refusal(campaign.setup.definitions, campaign.board, :search(player, deck, name))
+  claim refusals.refusal(campaign.setup.definitions, campaign.board, :search(player, deck, name))
     is none
 }

@@ -290,7 +290,7 @@ test "a move that's refused or can be undone doesn't depend on the hidden cards"
   }
 }
 
-fn Campaign.refusal_of(edit self, move: Move) -> moves.Refusal? {
+fn Campaign.refusal_of(edit self, move: Move) -> Refusal? {
   @play(move) catch refusal { return refusal }
   none
 }

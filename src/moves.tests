@@ -191,7 +191,7 @@ test "a waiting choice stops a draw, a peek, a search or an opening, before any 
     :search(bo, deck, "b"),
     :open(bo, letter),
   )
-  expect refusal(game.definitions, game.board, move)
+  expect refusals.refusal(game.definitions, game.board, move)
     == :must_choose(Choice { player: ann, source: :card(a) })
   for tidying in [Move.give(a, bo), :discard(a), :shuffle(deck), :destroy(a)] {
     _ = game.make(tidying)
@@ -219,7 +219,7 @@ test "an option needs its card in any hand, and its effects are one new chain fo
   _ = game.make(:draw(bo, deck, 1))
   expect game.make(:choose("stay")) fails :must_choose(_)
   _ = game.make(:discard(b))
-  expect refusal(game.definitions, game.board, :choose("pay")) == :needs(b)
+  expect refusals.refusal(game.definitions, game.board, :choose("pay")) == :needs(b)
   _ = game.make(:give(b, ann))
   redraw: List<Event> = [:discarded(a), :reshuffled(deck), :drew(bo, a)]
   expect game.make(:choose("pay"))

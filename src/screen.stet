@@ -5,7 +5,8 @@ part proofs/screen
 import ./board { Choice, Pile, is_shown }
 import ./campaign { Campaign, Turn, UndoRefusal }
 import ./definitions { CardId, DeckId, Effect, EnvelopeId, OptionId, Source }
-import ./moves { Event, Refusal }
+import ./events { Event }
+import ./refusals { Refusal }
 import ./requests { Misreading, Verb, View }
 import ./secrecy { look_alike, shown_faces_match }
 import ./setup { PlayerId, Setup }

@@ -5,7 +5,8 @@ import error
 import io
 import unicode
 import ./campaign { Campaign, Turn, UndoRefusal, keeps_revelations }
-import ./moves { Refusal }
+import ./moves
+import ./refusals { Refusal }
 import ./requests { Misreading, View }
 import ./saves { SaveFolder }
 import ./screen

@@ -4,8 +4,10 @@ import random
 import ./board { Board, Choice, End, Pile }
 import ./campaign { Campaign }
 import ./definitions { CardId, DeckId, Definitions, Effect, EnvelopeId, Face, OptionId, Source }
+import ./events { Event }
 import ./games { random_move, random_setup }
-import ./moves { Event, Move, Refusal }
+import ./moves { Move }
+import ./refusals { Refusal }
 import ./setup { PlayerId }
 
 type Tabletop {
@@ -264,7 +266,8 @@ test "moves and undo do what they would with paper cards" (seed: u32) {
     }
 
     move = random_move(edit rng, campaign.board)
-    expect moves.refusal(campaign.setup.definitions, campaign.board, move) == tabletop.refusal(move)
+    expect refusals.refusal(campaign.setup.definitions, campaign.board, move)
+      == tabletop.refusal(move)
     campaign.play(move) catch _ { continue }
     turn = campaign.history[campaign.history.size - 1]
     undoable.push(tabletop)

@@ -95,8 +95,8 @@ proof fn refusals_agree(a: Campaign, b: Campaign) {
   require look_alike(a, b)
   claim every move: moves.Move {
     if move.is_public(a.board)
-        and moves.refusal(a.setup.definitions, a.board, move) returns x
-        and moves.refusal(b.setup.definitions, b.board, move) returns y {
+        and refusals.refusal(a.setup.definitions, a.board, move) returns x
+        and refusals.refusal(b.setup.definitions, b.board, move) returns y {
       x == y
     }
   }
@@ -117,8 +117,8 @@ proof fn search_refusals_agree(a: Campaign, b: Campaign) {
   require look_alike(a, b)
   claim every move: moves.Move {
     if move is :search(_, _, _)
-        and moves.refusal(a.setup.definitions, a.board, move) returns x
-        and moves.refusal(b.setup.definitions, b.board, move) returns y {
+        and refusals.refusal(a.setup.definitions, a.board, move) returns x
+        and refusals.refusal(b.setup.definitions, b.board, move) returns y {
       x == y
     }
   }

@@ -1,0 +1,100 @@
+// What a move may do to the board. This is only for claims, and stays apart from the code.
+import unicode
+import ./board { Board, Choice, Miss, all_have_options, can_follow, keeps_choices }
+import ./definitions { CardId, DeckId, Definitions, OptionId }
+import ./events { Event }
+import ./moves { Move }
+
+// The moves in between kept the board's rules, and they count as a revelation if they told any
+// news.
+pub spec fn is_fair(before: Board, after: Board, events: [Event]) -> Bool {
+  can_follow(before, after)
+    and (every event in events { event.is_public(after) })
+    and if after.revelations == before.revelations {
+      every event in events { event.is_old_news(before) }
+    }
+}
+
+// The misses are still true, and a deck only forgets one if the players are told that it gained
+// cards.
+pub spec fn keeps_misses(
+  definitions: Definitions,
+  before: Board,
+  after: Board,
+  events: [Event],
+) -> Bool {
+  (if before.has_true_misses(definitions) { after.has_true_misses(definitions) })
+    and every miss in before.misses {
+      after.misses.has(miss)
+        or any event in events { event is :added(deck, _) and deck == miss.deck }
+    }
+}
+
+// No choice was answered, and any new ones have options and wait at the back.
+pub spec fn only_asks(definitions: Definitions, before: Board, after: Board) -> Bool {
+  keeps_choices(before, after, 0)
+    and (if all_have_options(before.waiting, definitions) {
+      all_have_options(after.waiting, definitions)
+    })
+    and identical(after.chosen, before.chosen)
+}
+
+// Choosing uncovers the outcome of the oldest choice's option by that name, and reports it first.
+// No other outcome is uncovered, by any move.
+pub spec fn uncovers(
+  definitions: Definitions,
+  before: Board,
+  after: Board,
+  move: Move,
+  events: [Event],
+) -> Bool {
+  :choose(name) = move else return identical(after.chosen, before.chosen)
+  events.first() is some(:chose(player, id))
+    and before.waiting.first() == Choice { player, source: id.source }
+    and unicode.name_key(definitions.option(id).name) == unicode.name_key(name)
+    and every option: OptionId {
+      after.chosen.has(option) == (before.chosen.has(option) or option == id)
+    }
+}
+
+// A search moves at most one card, which has that name, from that deck to that hand. Every other
+// card keeps its pile and its height, and stays face up or face down. It only finds nothing if the
+// card isn't there, and it's a revelation unless it finds a card that was face up.
+pub spec fn searches(
+  definitions: Definitions,
+  before: Board,
+  after: Board,
+  move: Move,
+  events: [Event],
+) -> Bool {
+  :search(player, deck, name) = move else return true
+  is_revelation = after.revelations > before.revelations
+  after.waiting == before.waiting
+    and identical(after.opened, before.opened)
+    and if events is [:found_by_search(finder, card)] {
+      finder == player
+        and lies_in(definitions, before, card, deck, name)
+        and after.spot(card).pile == :hand(player)
+        and (every i, spot in before.spots { i == Int(card) or after.spots[i] == spot })
+        and is_revelation == not before.spot(card).is_face_up
+    } else {
+      events == [:missed(player, deck, name)]
+        and (every card: CardId { not lies_in(definitions, before, card, deck, name) })
+        and after.spots == before.spots
+        and after.misses.has(Miss(deck, name))
+        and is_revelation
+    }
+}
+
+// The card has this name, and is in this deck.
+pub spec fn lies_in(
+  definitions: Definitions,
+  board: Board,
+  card: CardId,
+  deck: DeckId,
+  name: Str,
+) -> Bool {
+  board.has(card)
+    and board.spot(card).pile == :deck(deck)
+    and unicode.name_key(definitions.cards[card].name) == unicode.name_key(name)
+}
