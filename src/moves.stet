@@ -1,8 +1,7 @@
-// The moves that players can make, and what each does to the board.
-import ./board {
-  Board, Choice, End, Miss, Pile, all_have_options, can_follow, is_shown, keeps_choices,
-}
-import ./definitions { Card, CardId, DeckId, Definitions, Effect, EnvelopeId, OptionId }
+// The moves that players can make, and how each is carried out.
+import ./board { Board, Choice, End, Miss, all_have_options, keeps_choices }
+import ./definitions { CardId, DeckId, Definitions, EnvelopeId, OptionId }
+import ./effects
 import ./events { Event }
 import ./fair_play { is_fair, keeps_misses, only_asks, searches, uncovers }
 import ./refusals { Refusal }
@@ -63,14 +62,14 @@ pub fn make(definitions: Definitions, edit board: Board, move: Move) -> List<Eve
   if refusals.refusal(definitions, board, move) is some(reason) { fail reason }
   match move {
     :draw(player, deck, count) => draw(definitions, edit board, player, deck, count)
-    :open(player, envelope) => resolve(definitions, edit board, player, [:open(envelope)])
+    :open(player, envelope) => effects.resolve(definitions, edit board, player, [:open(envelope)])
     :choose(name) => choose(definitions, edit board, name)
     :peek(deck, count) => peek(edit board, deck, count)
     :search(player, deck, name) => search(definitions, edit board, player, deck, name)
-    :discard(card) => discard(definitions, edit board, card)
-    :destroy(card) => destroy(edit board, card)
-    :shuffle(deck) => shuffle(edit board, deck)
-    :reshuffle(deck) => reshuffle(edit board, deck)
+    :discard(card) => effects.discard(definitions, edit board, card)
+    :destroy(card) => effects.destroy(edit board, card)
+    :shuffle(deck) => effects.shuffle(edit board, deck)
+    :reshuffle(deck) => effects.reshuffle(edit board, deck)
     :give(card, player) => {
       board.put(card, :hand(player))
       [:received(player, card)]
@@ -97,7 +96,7 @@ fn draw(
 
   var events = List<Event>()
   for _ in 0..count {
-    events.append(resolve(definitions, edit board, player, [:draw(deck)]))
+    events.append(effects.resolve(definitions, edit board, player, [:draw(deck)]))
   }
 
   events
@@ -121,163 +120,9 @@ fn choose(definitions: Definitions, edit board: Board, name: Str) -> List<Event>
   board.answer(option)
   var events: List<Event> = [:chose(player, option)]
   events.append(
-    resolve(definitions, edit board, player, definitions.option(option).outcome.effects)
+    effects.resolve(definitions, edit board, player, definitions.option(option).outcome.effects)
   )
   events
-}
-
-// Carries out the effects and all that they set off, depth first, as one chain. This never refuses,
-// since that would tell the players about a hidden card and leave it where it was. It ends because
-// an envelope only opens once, and a card only sets off its effects once in a chain.
-fn resolve(
-  definitions: Definitions,
-  edit board: Board,
-  player: PlayerId,
-  effects: [Effect],
-) -> List<Event> {
-  proved require board.is_sorted_out(definitions)
-  claim is_fair(old board, board, result) and only_asks(definitions, old board, board)
-  claim keeps_misses(definitions, old board, board, result)
-  claim board.is_sorted_out(definitions)
-
-  var pending = effects.reversed()
-  var drawn = Set<CardId>(), events = List<Event>()
-  while pending.pop() is some(effect) {
-    invariant is_fair(old board, board, events) and only_asks(definitions, old board, board)
-    invariant keeps_misses(definitions, old board, board, events)
-    invariant board.is_sorted_out(definitions)
-
-    match effect {
-      :draw(deck) => if board.cards_in(:deck(deck)).first() is some(card) {
-        board.put(card, :hand(player))
-        events.push(:drew(player, card))
-        face = definitions.cards[card].face
-        if not drawn.has(card) {
-          drawn.add(card)
-          ask(definitions, edit board, Choice { player, source: :card(card) })
-          pending.append(face.effects.reversed())
-        } else if not face.effects.is_empty() or not face.options.is_empty() {
-          events.push(:effects_skipped(card))
-        }
-      } else {
-        events.push(:ran_out(deck))
-      }
-      :open(envelope) => if not board.opened.has(envelope) {
-        events.append(open(definitions, edit board, player, envelope))
-        ask(definitions, edit board, Choice { player, source: :letter(envelope) })
-        pending.append(definitions.envelopes[envelope].face.effects.reversed())
-      }
-      :discard(card) => if board.spot(card).pile is :hand(_) {
-        events.append(discard(definitions, edit board, card))
-      }
-      :destroy(card) => if board.spot(card).pile is not :destroyed {
-        events.append(destroy(edit board, card))
-      }
-      :shuffle(deck) => events.append(shuffle(edit board, deck))
-      :reshuffle(deck) => events.append(reshuffle(edit board, deck))
-    }
-  }
-
-  events
-}
-
-fn ask(definitions: Definitions, edit board: Board, choice: Choice) {
-  proved require is_shown(choice.source, board.seen, board.opened)
-
-  if not definitions.face(choice.source).options.is_empty() { board.ask(choice) }
-}
-
-fn open(
-  definitions: Definitions,
-  edit board: Board,
-  player: PlayerId,
-  envelope: EnvelopeId,
-) -> List<Event> {
-  proved require board.is_sorted_out(definitions)
-  claim can_follow(old board, board) and board.revelations > old board.revelations
-
-  claim board.is_sorted_out(definitions)
-
-  claim every event in result { event.is_public(board) }
-  claim board.opened.has(envelope)
-  claim keeps_misses(definitions, old board, board, result)
-
-  // The envelope is emptied, each card to the place that's printed for it, and no other card moves.
-  claim every card: CardId {
-    if board.has(card) {
-      was = (old board).spot(card).pile
-      board.spot(card).pile
-        == if was == :envelope(envelope) {
-          destination(definitions.cards[card], player)
-        } else {
-          was
-        }
-    }
-  }
-
-  board.break_seal(envelope)
-  var events: List<Event> = [:opened(player, envelope)]
-  var decks = Set<DeckId>()
-  contents = board.cards_in(:envelope(envelope))
-  for done, card in contents {
-    invariant every other in contents { board.spot(other).pile is not :destroyed }
-    invariant keeps_misses(definitions, old board, board, events)
-    invariant board.is_sorted_out(definitions)
-    invariant every event in events { event.is_public(board) }
-    invariant every other in contents[..done] {
-      if is_for_deck(definitions.cards[other]) { decks.has(definitions.cards[other].deck) }
-    }
-
-    invariant every other: CardId {
-      if board.has(other) {
-        is_found = contents[..done].has(other) and not is_for_deck(definitions.cards[other])
-        board.spot(other).pile
-          == if is_found { :hand(player) } else { (old board).spot(other).pile }
-      }
-    }
-
-    printed = definitions.cards[card]
-    if printed.sealed is some(sealed) and sealed.destination is :deck {
-      decks.add(printed.deck)
-    } else {
-      board.put(card, :hand(player))
-      events.push(:found_in_envelope(player, card))
-    }
-  }
-
-  for deck in decks {
-    invariant can_follow(old board, board) and board.revelations > old board.revelations
-    invariant keeps_misses(definitions, old board, board, events)
-    invariant board.is_sorted_out(definitions)
-    invariant every event in events { event.is_public(board) }
-    invariant every card: CardId {
-      if board.has(card) {
-        (was, printed) = ((old board).spot(card).pile, definitions.cards[card])
-        stays = was != :envelope(envelope) or (is_for_deck(printed) and _rest.has(printed.deck))
-        board.spot(card).pile == if stays { was } else { destination(printed, player) }
-      }
-    }
-
-    cards = board.cards_in(:envelope(envelope)).filter(card => definitions.cards[card].deck == deck)
-    prove every card: CardId {
-      cards.has(card)
-        == (board.has(card)
-          and board.spot(card).pile == :envelope(envelope)
-          and definitions.cards[card].deck == deck)
-    }
-
-    board.forget_misses(deck)
-    board.shuffle_in(cards, deck)
-    events.push(:added(deck, cards.size))
-  }
-
-  events
-}
-
-spec fn is_for_deck(card: Card) -> Bool { card.sealed?.destination == :deck }
-
-spec fn destination(card: Card, opener: PlayerId) -> Pile {
-  if is_for_deck(card) { :deck(card.deck) } else { :hand(opener) }
 }
 
 fn peek(edit board: Board, deck: DeckId, count: Count) -> List<Event> {
@@ -315,35 +160,4 @@ fn search(
     board.rule_out(Miss(deck, name))
     [:missed(player, deck, name)]
   }
-}
-
-fn discard(definitions: Definitions, edit board: Board, card: CardId) -> List<Event> {
-  proved require board.spot(card).pile is not :destroyed
-  claim is_fair(old board, board, result)
-
-  board.put(card, :discards(definitions.cards[card].deck))
-  [:discarded(card)]
-}
-
-fn destroy(edit board: Board, card: CardId) -> List<Event> {
-  proved require board.spot(card).pile is not :destroyed
-  claim is_fair(old board, board, result)
-
-  was_face_up = board.spot(card).is_face_up
-  board.put(card, :destroyed)
-  if was_face_up { [:destroyed(card)] } else { [:destroyed_face_down(card)] }
-}
-
-fn shuffle(edit board: Board, deck: DeckId) -> List<Event> {
-  claim is_fair(old board, board, result)
-
-  board.shuffle(deck)
-  [:shuffled(deck)]
-}
-
-fn reshuffle(edit board: Board, deck: DeckId) -> List<Event> {
-  claim is_fair(old board, board, result)
-
-  board.shuffle_in(board.cards_in(:discards(deck)), deck)
-  [:reshuffled(deck)]
 }

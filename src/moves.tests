@@ -1,3 +1,5 @@
+import ./board { Choice }
+import ./definitions { EnvelopeId }
 import ./helpers { a, ann, b, bo, c, deck, setup_of, three_cards }
 
 type Game { definitions: Definitions, board: Board }
