@@ -3,7 +3,7 @@ import ./board { Board, Choice, is_shown }
 import ./definitions { CardId, DeckId, Definitions, Effect }
 import ./envelopes
 import ./events { Event }
-import ./fair_play { is_fair, keeps_misses, only_asks }
+import ./fair_play { is_fair, is_lawful }
 import ./setup { PlayerId }
 
 // Carries out the effects and all that they set off, depth first, as one chain. This never refuses,
@@ -16,16 +16,12 @@ pub fn resolve(
   effects: [Effect],
 ) -> List<Event> {
   proved require board.is_sorted_out(definitions)
-  claim is_fair(old board, board, result) and only_asks(definitions, old board, board)
-  claim keeps_misses(definitions, old board, board, result)
-  claim board.is_sorted_out(definitions)
+  claim is_lawful(definitions, old board, board, result, answered: 0)
 
   var pending = effects.reversed()
   var drawn = Set<CardId>(), events = List<Event>()
   while pending.pop() is some(effect) {
-    invariant is_fair(old board, board, events) and only_asks(definitions, old board, board)
-    invariant keeps_misses(definitions, old board, board, events)
-    invariant board.is_sorted_out(definitions)
+    invariant is_lawful(definitions, old board, board, events, answered: 0)
 
     match effect {
       :draw(deck) => if board.cards_in(:deck(deck)).first() is some(card) {

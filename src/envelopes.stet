@@ -1,8 +1,8 @@
 // Opening an envelope, and putting its cards where they belong.
-import ./board { Board, Pile, can_follow }
-import ./definitions { Card, CardId, DeckId, Definitions, EnvelopeId }
+import ./board { Board, Pile }
+import ./definitions { Card, CardId, Definitions, EnvelopeId }
 import ./events { Event }
-import ./fair_play { keeps_misses }
+import ./fair_play { is_lawful }
 import ./setup { PlayerId }
 
 pub fn open(
@@ -12,13 +12,8 @@ pub fn open(
   envelope: EnvelopeId,
 ) -> List<Event> {
   proved require board.is_sorted_out(definitions)
-  claim can_follow(old board, board) and board.revelations > old board.revelations
-
-  claim board.is_sorted_out(definitions)
-
-  claim every event in result { event.is_public(board) }
-  claim board.opened.has(envelope)
-  claim keeps_misses(definitions, old board, board, result)
+  claim is_lawful(definitions, old board, board, result, answered: 0)
+  claim board.revelations > old board.revelations and board.opened.has(envelope)
 
   // The envelope is emptied, each card to the place that's printed for it, and no other card moves.
   claim every card: CardId {
@@ -34,62 +29,77 @@ pub fn open(
   }
 
   board.break_seal(envelope)
-  var events: List<Event> = [:opened(player, envelope)]
-  var decks = Set<DeckId>()
   contents = board.cards_in(:envelope(envelope))
-  for done, card in contents {
-    invariant every other in contents { board.spot(other).pile is not :destroyed }
-    invariant keeps_misses(definitions, old board, board, events)
-    invariant board.is_sorted_out(definitions)
-    invariant every event in events { event.is_public(board) }
-    invariant every other in contents[..done] {
-      if is_for_deck(definitions.cards[other]) { decks.has(definitions.cards[other].deck) }
-    }
+  for_hand = contents.filter(card => not goes_into_deck(definitions.cards[card]))
+  for_decks = contents.filter(card => goes_into_deck(definitions.cards[card]))
+  var events: List<Event> = [:opened(player, envelope)]
+  events.append(hand_over(definitions, edit board, for_hand, player))
+  events.append(add_to_decks(definitions, edit board, for_decks))
+  events
+}
 
-    invariant every other: CardId {
-      if board.has(other) {
-        is_found = contents[..done].has(other) and not is_for_deck(definitions.cards[other])
-        board.spot(other).pile
-          == if is_found { :hand(player) } else { (old board).spot(other).pile }
-      }
-    }
+fn goes_into_deck(card: Card) -> Bool {
+  card.sealed is some(sealed) and sealed.destination is :deck
+}
 
-    printed = definitions.cards[card]
-    if printed.sealed is some(sealed) and sealed.destination is :deck {
-      decks.add(printed.deck)
-    } else {
-      board.put(card, :hand(player))
-      events.push(:found_in_envelope(player, card))
+fn hand_over(
+  definitions: Definitions,
+  edit board: Board,
+  cards: [CardId],
+  player: PlayerId,
+) -> List<Event> {
+  proved require board.is_sorted_out(definitions) and are_sealed(board, cards)
+  claim is_lawful(definitions, old board, board, result, answered: 0)
+  claim every card: CardId {
+    if board.has(card) {
+      board.spot(card).pile
+        == if cards.has(card) { :hand(player) } else { (old board).spot(card).pile }
     }
   }
 
+  for card in cards { board.put(card, :hand(player)) }
+
+  cards.map(card => :found_in_envelope(player, card))
+}
+
+// Shuffles each card into its own deck, unseen.
+fn add_to_decks(definitions: Definitions, edit board: Board, cards: [CardId]) -> List<Event> {
+  proved require board.is_sorted_out(definitions) and are_sealed(board, cards)
+  claim is_lawful(definitions, old board, board, result, answered: 0)
+  claim every card: CardId {
+    if board.has(card) {
+      board.spot(card).pile
+        == if cards.has(card) {
+          :deck(definitions.cards[card].deck)
+        } else {
+          (old board).spot(card).pile
+        }
+    }
+  }
+
+  var events = List<Event>()
+  decks = Set.of(cards.map(card => definitions.cards[card].deck))
   for deck in decks {
-    invariant can_follow(old board, board) and board.revelations > old board.revelations
-    invariant keeps_misses(definitions, old board, board, events)
-    invariant board.is_sorted_out(definitions)
-    invariant every event in events { event.is_public(board) }
+    invariant is_lawful(definitions, old board, board, events, answered: 0)
     invariant every card: CardId {
       if board.has(card) {
-        (was, printed) = ((old board).spot(card).pile, definitions.cards[card])
-        stays = was != :envelope(envelope) or (is_for_deck(printed) and _rest.has(printed.deck))
-        board.spot(card).pile == if stays { was } else { destination(printed, player) }
+        home = definitions.cards[card].deck
+        is_added = cards.has(card) and not _rest.has(home)
+        board.spot(card).pile == if is_added { :deck(home) } else { (old board).spot(card).pile }
       }
     }
 
-    cards = board.cards_in(:envelope(envelope)).filter(card => definitions.cards[card].deck == deck)
-    prove every card: CardId {
-      cards.has(card)
-        == (board.has(card)
-          and board.spot(card).pile == :envelope(envelope)
-          and definitions.cards[card].deck == deck)
-    }
-
+    added = cards.filter(card => definitions.cards[card].deck == deck)
     board.forget_misses(deck)
-    board.shuffle_in(cards, deck)
-    events.push(:added(deck, cards.size))
+    board.shuffle_in(added, deck)
+    events.push(:added(deck, added.size))
   }
 
   events
+}
+
+spec fn are_sealed(board: Board, cards: [CardId]) -> Bool {
+  every card in cards { board.has(card) and board.spot(card).pile is :envelope(_) }
 }
 
 spec fn is_for_deck(card: Card) -> Bool { card.sealed?.destination == :deck }

@@ -5,6 +5,25 @@ import ./definitions { CardId, DeckId, Definitions, OptionId }
 import ./events { Event }
 import ./moves { Move }
 
+// What every move keeps to, and every step of one. The oldest choices that it answered are gone,
+// and any new ones have options and wait at the back. If it answered none, it uncovered no outcome.
+pub spec fn is_lawful(
+  definitions: Definitions,
+  before: Board,
+  after: Board,
+  events: [Event],
+  answered: Size,
+) -> Bool {
+  is_fair(before, after, events)
+    and after.is_sorted_out(definitions)
+    and keeps_misses(definitions, before, after, events)
+    and keeps_choices(before, after, answered)
+    and (if all_have_options(before.waiting, definitions) {
+      all_have_options(after.waiting, definitions)
+    })
+    and if answered == 0 { identical(after.chosen, before.chosen) }
+}
+
 // The moves in between kept the board's rules, and they count as a revelation if they told any
 // news.
 pub spec fn is_fair(before: Board, after: Board, events: [Event]) -> Bool {
@@ -28,15 +47,6 @@ pub spec fn keeps_misses(
       after.misses.has(miss)
         or any event in events { event is :added(deck, _) and deck == miss.deck }
     }
-}
-
-// No choice was answered, and any new ones have options and wait at the back.
-pub spec fn only_asks(definitions: Definitions, before: Board, after: Board) -> Bool {
-  keeps_choices(before, after, 0)
-    and (if all_have_options(before.waiting, definitions) {
-      all_have_options(after.waiting, definitions)
-    })
-    and identical(after.chosen, before.chosen)
 }
 
 // Choosing uncovers the outcome of the oldest choice's option by that name, and reports it first.

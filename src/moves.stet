@@ -1,9 +1,9 @@
 // The moves that players can make, and how each is carried out.
-import ./board { Board, Choice, End, Miss, all_have_options, keeps_choices }
+import ./board { Board, Choice, End, Miss }
 import ./definitions { CardId, DeckId, Definitions, EnvelopeId, OptionId }
 import ./effects
 import ./events { Event }
-import ./fair_play { is_fair, keeps_misses, only_asks, searches, uncovers }
+import ./fair_play { is_fair, is_lawful, searches, uncovers }
 import ./refusals { Refusal }
 import ./setup { PlayerId }
 
@@ -44,20 +44,13 @@ pub fn make(definitions: Definitions, edit board: Board, move: Move) -> List<Eve
   proved require board.is_sorted_out(definitions)
   claim fails == (refusals.refusal(definitions, old board, move) is not none)
   claim if fails { identical(board, old board) }
-  claim if succeeds { is_fair(old board, board, result) }
-  claim if move.is_tidying() { board.revelations == old board.revelations }
-  claim if succeeds { keeps_choices(old board, board, move.choices_answered()) }
-  claim if succeeds { uncovers(definitions, old board, board, move, result) }
-
-  claim if succeeds { searches(definitions, old board, board, move, result) }
-
-  claim if succeeds { keeps_misses(definitions, old board, board, result) }
-
-  claim if all_have_options(old board.waiting, definitions) {
-    all_have_options(board.waiting, definitions)
+  claim if succeeds {
+    is_lawful(definitions, old board, board, result, move.choices_answered())
+      and uncovers(definitions, old board, board, move, result)
+      and searches(definitions, old board, board, move, result)
   }
 
-  claim board.is_sorted_out(definitions)
+  claim if move.is_tidying() { board.revelations == old board.revelations }
 
   if refusals.refusal(definitions, board, move) is some(reason) { fail reason }
   match move {
@@ -90,9 +83,7 @@ fn draw(
   count: Count,
 ) -> List<Event> {
   proved require board.is_sorted_out(definitions)
-  claim is_fair(old board, board, result) and only_asks(definitions, old board, board)
-  claim keeps_misses(definitions, old board, board, result)
-  claim board.is_sorted_out(definitions)
+  claim is_lawful(definitions, old board, board, result, answered: 0)
 
   var events = List<Event>()
   for _ in 0..count {
@@ -104,15 +95,8 @@ fn draw(
 
 fn choose(definitions: Definitions, edit board: Board, name: Str) -> List<Event> {
   proved require board.is_sorted_out(definitions)
-  claim keeps_choices(old board, board, 1)
+  claim is_lawful(definitions, old board, board, result, answered: 1)
   claim uncovers(definitions, old board, board, :choose(name), result)
-  claim keeps_misses(definitions, old board, board, result)
-  claim if all_have_options(old board.waiting, definitions) {
-    all_have_options(board.waiting, definitions)
-  }
-
-  claim is_fair(old board, board, result)
-  claim board.is_sorted_out(definitions)
 
   Choice { player, source } = board.waiting[0]
   number = definitions.face(source).find_option(name) else panic("the move wasn't refused")
@@ -149,9 +133,8 @@ fn search(
   name: Str,
 ) -> List<Event> {
   proved require board.is_sorted_out(definitions)
-  claim is_fair(old board, board, result)
+  claim is_lawful(definitions, old board, board, result, answered: 0)
   claim searches(definitions, old board, board, :search(player, deck, name), result)
-  claim keeps_misses(definitions, old board, board, result)
 
   if definitions.find_card(board.cards_in(:deck(deck)), name) is some(card) {
     board.put(card, :hand(player))
