@@ -49,10 +49,12 @@ pub type Campaign {
   claim every method except [play, undo] { @board.waiting == old @board.waiting }
   claim every method except [play] { @board.chosen == old @board.chosen }
   claim every method except [play] { @board.misses == old @board.misses }
+  claim every method except [confirm] { (old @unconfirmed).is_prefix_of(@unconfirmed) }
+
+  // The misses stay true. has_true_misses says why this one has a condition.
   claim every method {
     if (old self).has_true_misses() { @has_true_misses() }
   }
-  claim every method except [confirm] { (old @unconfirmed).is_prefix_of(@unconfirmed) }
 
 pub Campaign is Bytes { is_saved = true }
 
@@ -69,8 +71,11 @@ pub spec fn keeps_revelations(before: Campaign, after: Campaign) -> Bool {
     and after.board.spots.size == before.board.spots.size
 }
 
-// No unseen card lies where a miss has ruled it out, and no undo will change that. A campaign
-// starts with no misses, as does a save from an earlier build, and every method keeps this true.
+// No unseen card lies where a miss has ruled it out, and no undo will change that. Unlike the
+// type's other rules, this isn't claimed outright, since each load would then have to test it, on
+// every unseen card's name, and could refuse a save that opens today. It holds all the same: a
+// campaign starts with no misses, as does a save from before they were kept, and every method keeps
+// it true.
 pub spec fn Campaign.has_true_misses(self) -> Bool {
   @board.has_true_misses(@setup.definitions)
     and every rewind in @rewinds { rewind.keeps_misses_true(@setup.definitions, @board) }
@@ -90,48 +95,12 @@ pub fn Campaign.play(edit self, move: Move) fails Refusal uses nothing {
   claim if fails { identical(self, old self) }
   claim if succeeds {
     @history.last() is some(turn)
-      and @history == old @history + [turn]
-      and (turn.is_revelation or every event in turn.events { event.is_old_news(old @board) })
-      and @unconfirmed
-        == if turn.is_revelation { old @unconfirmed + [turn] } else { old @unconfirmed }
-  }
-
-  claim if succeeds and move.is_tidying() {
-    @history.last() is some(turn) and not turn.is_revelation
-  }
-
-  // Only choose ends a choice, which is the oldest, or uncovers an outcome, which is the one named.
-  claim if succeeds {
-    keeps_choices(old @board, @board, if move is :choose(_) { 1 } else { 0 })
-  }
-
-  claim if succeeds {
-    @history.last() is some(turn)
+      and is_recorded(old self, self, turn)
+      and is_marked_rightly(old @board, @board, move, turn)
+      and keeps_choices(old @board, @board, if move is :choose(_) { 1 } else { 0 })
       and uncovers(@setup.definitions, old @board, @board, move, turn.events)
-  }
-
-  // A new outcome can't be taken back.
-  claim every option in @board.chosen {
-    (old @board).chosen.has(option) or (@history.last() is some(turn) and turn.is_revelation)
-  }
-
-  claim if succeeds {
-    @history.last() is some(turn)
-      and turn.is_revelation == (@board.revelations > old @board.revelations)
       and searches(@setup.definitions, old @board, @board, move, turn.events)
       and keeps_misses(@setup.definitions, old @board, @board, turn.events)
-  }
-
-  // No search brings back a destroyed card, or takes one out of an envelope or a discard pile.
-  claim if move is :search(_, _, _) {
-    every i, spot in (old @board).spots { spot.pile is :deck(_) or @board.spots[i] == spot }
-  }
-
-  // Whoever searches, a miss that's remembered doesn't stop undo again.
-  claim if succeeds
-      and move is :search(_, deck, name)
-      and (old @board).misses.has(Miss(deck, name)) {
-    @history.last() is some(turn) and turn.events is [:found_by_search(_, _)]
   }
 
   before = copy @board
@@ -144,6 +113,25 @@ pub fn Campaign.play(edit self, move: Move) fails Refusal uses nothing {
   } else {
     @rewinds.push(@board.rewind_for(before, move.choices_answered()))
   }
+}
+
+// The turn joins the history, and a revelation also joins those that a restart repeats.
+spec fn is_recorded(before: Campaign, after: Campaign, turn: Turn) -> Bool {
+  after.history == before.history + [turn]
+    and after.unconfirmed
+      == if turn.is_revelation { before.unconfirmed + [turn] } else { before.unconfirmed }
+}
+
+// A turn is a revelation just if the board counted one. Tidying never is, and any turn that tells
+// news or uncovers a new outcome is.
+spec fn is_marked_rightly(before: Board, after: Board, move: Move, turn: Turn) -> Bool {
+  turn.is_revelation == (after.revelations > before.revelations)
+    and if turn.is_revelation {
+      not move.is_tidying()
+    } else {
+      (every event in turn.events { event.is_old_news(before) })
+        and every option in after.chosen { before.chosen.has(option) }
+    }
 }
 
 // The players say that they've read every revelation so far.

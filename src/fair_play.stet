@@ -69,7 +69,8 @@ pub spec fn uncovers(
 
 // A search moves at most one card, which has that name, from that deck to that hand. Every other
 // card keeps its pile and its height, and stays face up or face down. It only finds nothing if the
-// card isn't there, and it's a revelation unless it finds a card that was face up.
+// card isn't there and nobody has missed it there already, and it's a revelation unless it finds a
+// card that was face up.
 pub spec fn searches(
   definitions: Definitions,
   before: Board,
@@ -91,9 +92,23 @@ pub spec fn searches(
       events == [:missed(player, deck, name)]
         and (every card: CardId { not lies_in(definitions, before, card, deck, name) })
         and after.spots == before.spots
+        and not before.misses.has(Miss(deck, name))
         and after.misses.has(Miss(deck, name))
         and is_revelation
     }
+}
+
+// So no search brings back a destroyed card, or takes one out of an envelope or a discard pile.
+pub proof fn searches_only_decks(
+  definitions: Definitions,
+  before: Board,
+  after: Board,
+  move: Move,
+  events: [Event],
+) {
+  require move is :search(_, _, _), before.is_sorted_out(definitions), can_follow(before, after)
+  require searches(definitions, before, after, move, events)
+  claim every i, spot in before.spots { spot.pile is :deck(_) or after.spots[i] == spot }
 }
 
 // The card has this name, and is in this deck.
