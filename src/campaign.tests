@@ -1,12 +1,10 @@
 import ./board { End, Pile }
 import ./definitions { CardId, DeckId, Effect, EnvelopeId }
 import ./setup { PlayerId }
-import ./helpers { a, ann, b, bo, deck, setup_of, three_cards }
-
-fn new_campaign(file: Str = three_cards) -> Campaign { Campaign.new(setup_of(file), [1]) }
+import ./helpers { a, ann, b, bo, campaign_of, deck, setup_of, three_cards }
 
 test "undo goes back to the last revelation, and stops there" {
-  var campaign = new_campaign()
+  var campaign = campaign_of(three_cards)
   expect campaign.undo() fails :no_moves
   campaign.play(:draw(ann, deck, 2))
   at_revelation = copy campaign
@@ -21,21 +19,21 @@ test "undo goes back to the last revelation, and stops there" {
 }
 
 test "drawing a card that's known to be on top can be undone" {
-  var campaign = new_campaign()
+  var campaign = campaign_of(three_cards)
   campaign.play(:peek(deck, 1))
   campaign.play(:draw(ann, deck, 1))
   expect campaign.undo().events == [:drew(ann, a)]
 }
 
 test "drawing a known card can't be undone if its consequences reveal something" {
-  var campaign = new_campaign("deck d in order\ncard a: A\nthen draw d\ncard b: B")
+  var campaign = campaign_of("deck d in order\ncard a: A\nthen draw d\ncard b: B")
   campaign.play(:peek(deck, 1))
   campaign.play(:draw(ann, deck, 1))
   expect campaign.undo() fails :revealed
 }
 
 test "drawing from a shuffled deck can't be undone, even if every card has been seen" {
-  var campaign = new_campaign()
+  var campaign = campaign_of(three_cards)
   campaign.play(:peek(deck, 3))
   campaign.play(:shuffle(deck))
   campaign.play(:draw(ann, deck, 1))
@@ -43,7 +41,7 @@ test "drawing from a shuffled deck can't be undone, even if every card has been 
 }
 
 test "a card that's shown and hidden again in one move is still a revelation" {
-  var campaign = new_campaign(
+  var campaign = campaign_of(
     "deck d\ncard a: A\nthen discard this\nthen reshuffle d\ncard b: B\nthen discard this\nthen reshuffle d"
   )
   campaign.play(:peek(deck, 2))
@@ -53,7 +51,7 @@ test "a card that's shown and hidden again in one move is still a revelation" {
 }
 
 test "a shuffle that's taken back comes out the same the next time" {
-  var campaign = new_campaign()
+  var campaign = campaign_of(three_cards)
   campaign.play(:shuffle(deck))
   shuffled = copy campaign
   _ = campaign.undo()
@@ -62,7 +60,7 @@ test "a shuffle that's taken back comes out the same the next time" {
 }
 
 test "undo removes the choices that a move left, and no others" {
-  var campaign = new_campaign("deck d in order\ncard a: A\noption x: X\ncard b: B\noption x: X")
+  var campaign = campaign_of("deck d in order\ncard a: A\noption x: X\ncard b: B\noption x: X")
   campaign.play(:peek(deck, 2))
   peeked = copy campaign
   campaign.play(:draw(ann, deck, 2))
@@ -75,7 +73,7 @@ test "undo removes the choices that a move left, and no others" {
 
 test "an option is a revelation the first time, on each card or letter, even with no outcome" {
   var campaign =
-    new_campaign("deck d in order\ncard a: A\noption x: X\noption y: Y\nenvelope e: E\noption x: X")
+    campaign_of("deck d in order\ncard a: A\noption x: X\noption y: Y\nenvelope e: E\noption x: X")
   campaign.play(:open(ann, EnvelopeId(0)))
   campaign.play(:choose("x"))
   expect campaign.undo() fails :revealed
@@ -88,7 +86,7 @@ test "an option is a revelation the first time, on each card or letter, even wit
 }
 
 test "a choice that's taken back waits first again, and those that it left are gone" {
-  var campaign = new_campaign("""
+  var campaign = campaign_of("""
     deck d in order
     card a: A
       option x: X

@@ -1,4 +1,5 @@
 // Small campaigns for the tests of several modules.
+import ./campaign { Campaign }
 import ./definitions { CardId, DeckId }
 import ./definitions_file
 import ./setup { PlayerId, Setup }
@@ -17,3 +18,5 @@ pub const three_cards = "deck d in order\ncard a: A\ncard b: B\ncard c: C"
 pub fn setup_of(file: Str) -> Setup {
   Setup { definitions: definitions_file.parse("campaign T\n{file}"), players: ["Ann", "Bo"] }
 }
+
+pub fn campaign_of(file: Str) -> Campaign { Campaign.new(setup_of(file), [1]) }

@@ -1,10 +1,10 @@
 import random
 import ./games { line_for, random_move, random_setup }
-import ./helpers { a, ann, bo, deck, setup_of, three_cards }
+import ./helpers { a, ann, bo, campaign_of, deck, three_cards }
 
 // Ann has drawn the card a.
 fn request(line: Str) -> Request {
-  var campaign = Campaign.new(setup_of("{three_cards}\nenvelope Été: E"), [1])
+  var campaign = campaign_of("{three_cards}\nenvelope Été: E")
   campaign.play(:draw(ann, deck, 1))
   parse(campaign, line)
 }

@@ -1,7 +1,7 @@
-import ./helpers { a, ann, deck, setup_of, three_cards }
+import ./helpers { a, ann, campaign_of, deck, three_cards }
 
 fn played() -> Campaign {
-  var campaign = Campaign.new(setup_of(three_cards), [1])
+  var campaign = campaign_of(three_cards)
   campaign.play(:draw(ann, deck, 2))
   campaign.play(:discard(a))
   campaign

@@ -1,4 +1,4 @@
-import ./helpers { a, ann, b, bo, deck, setup_of, three_cards }
+import ./helpers { a, ann, b, bo, campaign_of, deck, setup_of, three_cards }
 
 const letter = EnvelopeId(0)
 
@@ -16,7 +16,7 @@ fn new_campaign() -> Campaign {
     card f for d: Flare
     card g into d: Ghost
     """
-  Campaign.new(setup_of(file), [1])
+  campaign_of(file)
 }
 
 test "the table names only the cards that are face up" {
@@ -74,22 +74,19 @@ test "the help lists search after peek" {
 
 test "options come last wherever a text is shown, and their outcomes don't" {
   options = "option Pay needs B: Pay him.\n> He rows.\nthen destroy b\noption swim: Swim.\n> Cold."
-  var campaign = Campaign.new(
-    setup_of("""
-      deck d in order
-      card a: Anchor
-        > It's heavy.
-        then discard this
-      {options}
-      card b: Bell
-      envelope letter: L
-        then destroy a
-      {options}
-      card c for d: Crab
-      {options}
-      """),
-    [1],
-  )
+  var campaign = campaign_of("""
+    deck d in order
+    card a: Anchor
+      > It's heavy.
+      then discard this
+    {options}
+    card b: Bell
+    envelope letter: L
+      then destroy a
+    {options}
+    card c for d: Crab
+    {options}
+    """)
   campaign.play(:peek(deck, 1))
   campaign.play(:shuffle(deck))
   campaign.play(:open(bo, letter))
@@ -119,10 +116,8 @@ test "an envelope can only be read once it's open" {
 }
 
 test "a locked envelope shows only its label, until an effect opens it" {
-  var campaign = Campaign.new(
-    setup_of("deck d\ncard a: A\nthen open letter\nlocked envelope letter: Wait.\n> Dear all,"),
-    [1],
-  )
+  var campaign =
+    campaign_of("deck d\ncard a: A\nthen open letter\nlocked envelope letter: Wait.\n> Dear all,")
   campaign.play(:peek(deck, 1))
   expect view(campaign, :envelope(letter)) == "Envelope letter: locked. Wait.\n"
   expect view(campaign, :overview).contains("\nEnvelope letter: locked. Wait.\nDestroyed")
@@ -150,7 +145,7 @@ test "a card is shown and repeated with its text, however it's turned over" {
       > It pinches.
       then reshuffle d
     """
-  var campaign = Campaign.new(setup_of(file), [1])
+  var campaign = campaign_of(file)
   campaign.play(:draw(bo, deck, 1))
   shown = """
     Bo draws Anchor [a].
@@ -194,7 +189,7 @@ test "a long text is repeated whole, and so is a long run of reveals" {
     expected.add("Ann draws Card {i} [c{i}].\n{lines.map(line => "  | {line}\n").join("")}")
   }
 
-  var campaign = Campaign.new(setup_of(file), [1])
+  var campaign = campaign_of(file)
   campaign.play(:draw(ann, deck, 60))
   for _ in 0..60 { campaign.play(:draw(ann, deck, 1)) }
   expect welcome(campaign).contains(expected)

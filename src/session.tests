@@ -3,7 +3,7 @@ import random { Rng }
 import system { FakeDisk }
 import ./definitions { Card, CardId, DeckId, EnvelopeId, Face, Option, OptionId, Sealed, Source }
 import ./games { line_for, random_deck, random_face, random_move, random_outcome, random_setup }
-import ./helpers { setup_of }
+import ./helpers { campaign_of, setup_of }
 import ./setup { Setup }
 
 with Fs, Disk, FileInfo, FileControl = FakeDisk.new()
@@ -129,8 +129,8 @@ test "only a revelation can tell how the cards were packed" (seed: u32) {
 // Discarding the card shows its deck too, and that can be taken back.
 test "finding a card in an envelope says which deck it belongs to" {
   deck = each("loot", "curses")
-  setup = setup_of("deck loot\ndeck curses\nenvelope box: Box\ncard ring for {deck}: Ring")
-  var campaign = Campaign.new(setup, [1])
+  var campaign =
+    campaign_of("deck loot\ndeck curses\nenvelope box: Box\ncard ring for {deck}: Ring")
   expect answer(new_folder(), edit campaign, "open ann box").contains(deck)
 }
 
@@ -198,7 +198,7 @@ fn expect_only_chosen(campaign: Campaign, source: Source, text: Str) {
 test "an option is answered by typing its name as the waiting line prints it" {
   name =
     each("Été", "E\u{301}te\u{301}", "İPEK", "ΟΔΟΣ", "Straße", "it´s", "so\u{ad}ft", "this", "ok")
-  var campaign = Campaign.new(setup_of("deck d\ncard a: A\noption {name}: Go."), [1])
+  var campaign = campaign_of("deck d\ncard a: A\noption {name}: Go.")
   folder = new_folder()
   expect answer(folder, edit campaign, "draw ann d").ends_with("choose for A [a]: {name}.\n")
   expect answer(folder, edit campaign, "choose {name}") == "Ann chooses {name} for A [a].\n"
@@ -206,7 +206,7 @@ test "an option is answered by typing its name as the waiting line prints it" {
 
 test "a card is searched out by typing its name as the publisher's file has it" {
   name = each("Été", "E\u{301}te\u{301}", "İPEK", "ΟΔΟΣ", "Straße", "it´s", "ok")
-  var campaign = Campaign.new(setup_of("deck d\ncard {name}: A"), [1])
+  var campaign = campaign_of("deck d\ncard {name}: A")
   expect answer(new_folder(), edit campaign, "search ann d {name}")
     == "Ann searches the d deck and finds A [{name}].\n"
 }
@@ -222,12 +222,11 @@ test "a card is found by its name as that looks, or else its line is refused" {
     "envelope e: E\ndeck d\n{heading}: Oil"
   }
 
-  setup = setup_of(file) catch mistake {
+  var campaign = campaign_of(file) catch mistake {
     expect invisible != "" and mistake.line_number == 4
     return
   }
 
-  var campaign = Campaign.new(setup, [1])
   folder = new_folder()
   for line in ["open ann e", "return oil top"] { _ = answer(folder, edit campaign, line) }
   expect answer(folder, edit campaign, "search ann d oil").contains("finds Oil")
@@ -236,7 +235,7 @@ test "a card is found by its name as that looks, or else its line is refused" {
 test "every command that takes a card knows it by the name that's printed" {
   verb = each(requests.Verb.all.filter(verb => verb.operands.contains("CARD")))
   name = each("horn", "Été", "İPEK", "[odd]", "[half", "half]", "[]", "a[1]")
-  var campaign = Campaign.new(setup_of("deck d\ncard {name}: Title"), [1])
+  var campaign = campaign_of("deck d\ncard {name}: Title")
   folder = new_folder()
   first = answer(folder, edit campaign, if verb is :search { "peek d" } else { "draw ann d" })
   label = first[first.find_or_end('T')..].trim_suffix(".\n")
@@ -247,7 +246,7 @@ test "every command that takes a card knows it by the name that's printed" {
 
 // The name is put in brackets, so that any which it has of its own are kept.
 fn expect_news_only_if_possible(name: Str) {
-  var campaign = Campaign.new(setup_of("deck d\ncard rope: Rope"), [1])
+  var campaign = campaign_of("deck d\ncard rope: Rope")
   before = copy campaign
   _ = answer(new_folder(), edit campaign, "search ann d [{name}]")
   if can_name_a_card(name) {
@@ -306,7 +305,7 @@ test "a miss gives the typed name in lower case, without its brackets" {
     ("[[Horn]]", "[horn]"),
     ("[Gull] \u{a0}", "gull"),
   )
-  var campaign = Campaign.new(setup_of("deck d\ncard horn: Foghorn"), [1])
+  var campaign = campaign_of("deck d\ncard horn: Foghorn")
   expect answer(new_folder(), edit campaign, "search BO D {typed}")
     == "Bo searches the d deck and finds no card named {name}.\n"
 }
