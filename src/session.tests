@@ -66,22 +66,36 @@ fn change_outcomes(edit rng: Rng, edit face: Face) {
   face.options = options
 }
 
-// Two tables differ in their shuffles, cards, letters and outcomes. A revelation that would tell
-// them apart is skipped at both, so the differences stay hidden, and nothing else may show them.
-test "only a revelation can tell two tables with different secrets apart" (seed: u32) {
-  var rng = random.new(seed)
-  (folder, setup) = (new_folder(), random_setup(edit rng))
-  var left = Campaign.new(setup, rng.bytes(32))
-  var right = Campaign.new(other_edition(edit rng, setup), rng.bytes(32))
+// Types the same lines at two tables. A revelation that would tell them apart is skipped at both,
+// so their differences stay hidden, and nothing else may show them. It has to do so by its own
+// answer, unless views_may_tell, when it may also do so by what it leaves on view.
+fn expect_only_revelations_tell(
+  edit rng: Rng,
+  take left: Campaign,
+  take right: Campaign,
+  views_may_tell: Bool,
+) {
+  folder = new_folder()
+  expect look_around(left) == look_around(right)
   for _ in 0..100 {
-    expect look_around(left) == look_around(right)
     line = random_line(edit rng, left)
     before = (copy left, copy right)
-    if answer(folder, edit left, line) != answer(folder, edit right, line) {
+    is_same_answer = answer(folder, edit left, line) == answer(folder, edit right, line)
+    if not is_same_answer or look_around(left) != look_around(right) {
+      expect not is_same_answer or views_may_tell
       expect has_revealed(before.0, left) and has_revealed(before.1, right)
       (left, right) = before
     }
   }
+}
+
+// The tables differ in their shuffles, cards, letters and outcomes.
+test "only a revelation can tell two tables with different secrets apart" (seed: u32) {
+  var rng = random.new(seed)
+  setup = random_setup(edit rng)
+  left = Campaign.new(setup, rng.bytes(32))
+  right = Campaign.new(other_edition(edit rng, setup), rng.bytes(32))
+  expect_only_revelations_tell(edit rng, left, right, views_may_tell: false)
 }
 
 // The same cards, packed another way. The decks start at the same sizes, so it looks the same.
@@ -107,23 +121,13 @@ fn repacked(edit rng: Rng, setup: Setup) -> Setup {
   other
 }
 
-// Here a revelation may also tell the tables apart by what it leaves on view, as when a deck is one
-// card short after a search.
+// Here a view may tell too, as when a deck is one card short after a search.
 test "only a revelation can tell how the cards were packed" (seed: u32) {
   var rng = random.new(seed)
-  (folder, setup) = (new_folder(), random_setup(edit rng))
-  secret = rng.bytes(32)
-  var left = Campaign.new(setup, secret), right = Campaign.new(repacked(edit rng, setup), secret)
-  expect look_around(left) == look_around(right)
-  for _ in 0..100 {
-    line = random_line(edit rng, left)
-    before = (copy left, copy right)
-    is_same_answer = answer(folder, edit left, line) == answer(folder, edit right, line)
-    if not is_same_answer or look_around(left) != look_around(right) {
-      expect has_revealed(before.0, left) and has_revealed(before.1, right)
-      (left, right) = before
-    }
-  }
+  (setup, secret) = (random_setup(edit rng), rng.bytes(32))
+  left = Campaign.new(setup, secret)
+  right = Campaign.new(repacked(edit rng, setup), secret)
+  expect_only_revelations_tell(edit rng, left, right, views_may_tell: true)
 }
 
 // Discarding the card shows its deck too, and that can be taken back.
