@@ -1,6 +1,6 @@
-import ./board { End, Pile }
-import ./definitions { CardId, DeckId, Effect, EnvelopeId }
-import ./setup { PlayerId }
+import random
+import ./definitions { EnvelopeId }
+import ./games { random_move_with_any_card, random_setup }
 import ./helpers { a, ann, b, bo, campaign_of, deck, setup_of, three_cards }
 
 test "undo goes back to the last revelation, and stops there" {
@@ -112,178 +112,27 @@ test "a choice that's taken back waits first again, and those that it left are g
   expect campaign.undo() fails :revealed
 }
 
-// Generated games are tiny, so that moves often meet the same card.
-type Two = Int where 0 <= it < 2
-type Six = Int where 0 <= it < 6
-
-const tiny = """
-  deck d
-  card a: A
-  card b: B
-  card c: C
-  deck e
-  card f: F
-  envelope letter: L
-  card g for d: G
-  locked envelope parcel: P
-  card h into e: H
-  """
-
-type Verb = draw | open | discard | destroy | shuffle | reshuffle
-data Printed { is_on_envelope: Bool, on: Six, verb: Verb, target: Six }
-
-fn tiny_setup(effects: [Printed]) -> Setup {
-  var setup = setup_of(tiny)
-  for printed in effects {
-    (card, pile) = (CardId(printed.target), DeckId(printed.target % 2))
-    effect: Effect = match printed.verb {
-      :draw => :draw(pile)
-      :open => :open(EnvelopeId(printed.target % 2))
-      :discard => :discard(card)
-      :destroy => :destroy(card)
-      :shuffle => :shuffle(pile)
-      :reshuffle => :reshuffle(pile)
-    }
-
-    if printed.is_on_envelope {
-      setup.definitions.envelopes[printed.on % 2].face.effects.push(effect)
-    } else {
-      setup.definitions.cards[printed.on].face.effects.push(effect)
-    }
-  }
-
-  setup
-}
-
-type Step =
-  | draw(Two, Two, Two)
-  | peek(Two, Two)
-  | discard(Six)
-  | destroy(Six)
-  | give(Six, Two)
-  | put_back(Six, End)
-  | shuffle(Two)
-  | reshuffle(Two)
-  | open(Two, Two)
-  | undo
-
-fn Step.move(self) -> Move? {
-  match self {
-    :draw(player, from, extra) => :draw(PlayerId(player), DeckId(from), 1 + extra)
-    :peek(at, extra) => :peek(DeckId(at), 1 + extra)
-    :discard(card) => :discard(CardId(card))
-    :destroy(card) => :destroy(CardId(card))
-    :give(card, player) => :give(CardId(card), PlayerId(player))
-    :put_back(card, end) => :put_back(CardId(card), end)
-    :shuffle(which) => :shuffle(DeckId(which))
-    :reshuffle(which) => :reshuffle(DeckId(which))
-    :open(player, envelope) => :open(PlayerId(player), EnvelopeId(envelope))
-    :undo => none
-  }
-}
-
-// A player with a perfect memory, who never looks at the board, and only hears the events.
-type Observer {
-  piles: List<Pile>,
-  tracked: Set<CardId> = Set(),  // The cards that they could point to.
-  seen: Set<CardId> = Set(),
-}
-
-fn Observer.new() -> Observer {
-  (d, e) = (Pile.deck(DeckId(0)), Pile.deck(DeckId(1)))
-  Observer { piles: [d, d, d, e, :envelope(EnvelopeId(0)), :envelope(EnvelopeId(1))] }
-}
-
-fn home(card: CardId) -> DeckId {
-  DeckId(if Int(card) is 3 | 5 { 1 } else { 0 })
-}
-
-// Returns true if the event was news.
-fn Observer.hear(edit self, event: Event) -> Bool {
-  match event {
-    :drew(player, card) | :received(player, card) | :found_in_envelope(player, card) =>
-      @see(card, :hand(player))
-    :peeked(card) | :put_back(card, _) => @see(card, :deck(home(card)))
-    :discarded(card) => @see(card, :discards(home(card)))
-    :destroyed(card) | :destroyed_face_down(card) => @see(card, :destroyed)
-    :shuffled(into) => @mix(:deck(into), into)
-    :reshuffled(into) => @mix(:discards(into), into)
-    :added(into, _) => @mix(:envelope(EnvelopeId(1)), into)
-    :opened(_, _) => true
-    :ran_out(_) | :effects_skipped(_) => false
-    :chose(_, _) => panic("the tiny games have no options")
-    :found_by_search(_, _) | :missed_in_old_save(_) | :missed(_, _, _) =>
-      panic("the tiny games have no searches")
-  }
-}
-
-fn Observer.see(edit self, card: CardId, pile: Pile) -> Bool {
-  expect @piles[Int(card)] is not :destroyed
-  is_news = not @tracked.has(card)
-  @piles[Int(card)] = pile
-  @tracked.add(card)
-  @seen.add(card)
-  is_news
-}
-
-fn Observer.mix(edit self, from: Pile, into: DeckId) -> Bool {
-  @piles = @piles.map(pile => if pile == from { :deck(into) } else { pile })
-  @tracked = Set.of(@tracked.keys().filter(card => @piles[Int(card)] != :deck(into)))
-  false
-}
-
-test "the board and undo agree with what a player has been told" (
-  effects: List<Printed>,
-  steps: List<Step>,
-  secret: u8,
-) {
-  var campaign = Campaign.new(tiny_setup(effects), [secret]), observer = Observer()
-  var undoable = List<(Campaign, Observer)>()
-  for step in steps {
-    if step.move() is some(move) {
-      before = (copy campaign, copy observer)
-      campaign.play(move) catch _ { continue }
-      var is_news = false
-      for event in campaign.last_turn().events {
-        if observer.hear(event) { is_news = true }
-      }
-
-      if is_news { undoable.clear() } else { undoable.push(before) }
-    } else if undoable.pop() is some((earlier, earlier_observer)) {
-      _ = campaign.undo()
-      expect campaign == earlier
-      observer = earlier_observer
-    } else {
-      expect campaign.undo() fails _
-    }
-
-    expect campaign.rewinds.size == undoable.size
-    expect campaign.board.spots.map(spot => spot.pile) == observer.piles
-    expect campaign.board.seen == observer.seen
-  }
-}
-
 fn Campaign.last_turn(self) -> Turn { @history.last() else panic("a move was just made") }
 
 // Two tables have their cards shuffled differently, and make the same moves. Only a revelation may
-// be the first thing to tell them apart.
-test "a move that's refused or can be undone doesn't depend on the hidden cards" (
-  effects: List<Printed>,
-  steps: List<Step>,
-  secret: u8,
-) {
-  setup = tiny_setup(effects)
-  var left = Campaign.new(setup, [secret, 0]), right = Campaign.new(setup, [secret, 1])
-  for step in steps {
-    if step.move() is some(move) {
-      expect left.refusal_of(move) == right.refusal_of(move)
-    } else {
+// tell them apart, and it's then skipped at both. session.tests does this with typed lines, which
+// can't name a hidden card as these moves can.
+test "a move that's refused or can be undone doesn't depend on the hidden cards" (seed: u32) {
+  var rng = random.new(seed)
+  setup = random_setup(edit rng, :tiny)
+  var left = Campaign.new(setup, rng.bytes(32)), right = Campaign.new(setup, rng.bytes(32))
+  for _ in 0..100 {
+    before = (copy left, copy right)
+    if rng.chance(0.15) {
       expect left.undoes() == right.undoes()
+    } else {
+      move = random_move_with_any_card(edit rng, left.board, :tiny)
+      expect left.refusal_of(move) == right.refusal_of(move)
     }
 
     if left.history != right.history {
       expect left.last_turn().is_revelation and right.last_turn().is_revelation
-      return
+      (left, right) = before
     }
   }
 }

@@ -1,5 +1,5 @@
-// Random campaigns, and random moves in them. They have several decks and envelopes, and most of
-// the moves are allowed, so that a game goes deep.
+// The random campaigns and moves that all of the tests use. Most of the moves are allowed, so that
+// a game goes deep.
 import random { Rng }
 import ./board { Board }
 import ./definitions {
@@ -9,29 +9,32 @@ import ./definitions {
 import ./moves { Move }
 import ./setup { PlayerId, Setup }
 
-const deck_count = 3
-const envelope_count = 3
-const card_count = 24
+// In a tiny game, moves and effects often meet the same card, and decks run out.
+pub table Scale | decks: Int | envelopes: Int | cards: Int {
+  tiny          | 2          | 2              | 6
+  full          | 3          | 3              | 24
+}
+
 const max_options = 3
 
 // No title or text is a part of another, so a test can look for one on the screen.
-pub fn random_setup(edit rng: Rng) -> Setup {
+pub fn random_setup(edit rng: Rng, scale: Scale = :full) -> Setup {
   var definitions = Definitions { title: "T" }
-  for i in 0..deck_count {
+  for i in 0..scale.decks {
     definitions.decks.push(Deck { name: "d{i}", starts_shuffled: rng.chance(0.7) })
   }
 
-  for i in 0..envelope_count {
-    face = random_face(edit rng, "Letter {i}.")
+  for i in 0..scale.envelopes {
+    face = random_face(edit rng, "Letter {i}.", scale)
     is_locked = rng.chance(0.5)
     definitions.envelopes.push(Envelope { name: "e{i}", label: "Label {i}.", is_locked, face })
   }
 
-  for i in 0..card_count {
-    face = random_face(edit rng, "Text {i}.")
-    var card = Card { name: "c{i}", title: "Title {i}!", deck: random_deck(edit rng), face }
+  for i in 0..scale.cards {
+    face = random_face(edit rng, "Text {i}.", scale)
+    var card = Card { name: "c{i}", title: "Title {i}!", deck: random_deck(edit rng, scale), face }
     if rng.chance(0.4) {
-      envelope = random_envelope(edit rng)
+      envelope = random_envelope(edit rng, scale)
       card.sealed = Sealed { envelope, destination: if rng.chance(0.3) { :hand } else { :deck } }
     }
 
@@ -41,16 +44,16 @@ pub fn random_setup(edit rng: Rng) -> Setup {
   Setup { definitions, players: ["Ann", "Bo"] }
 }
 
-pub fn random_face(edit rng: Rng, text: Str) -> Face {
-  var face = Face { lines: [text], effects: random_effects(edit rng) }
+pub fn random_face(edit rng: Rng, text: Str, scale: Scale = :full) -> Face {
+  var face = Face { lines: [text], effects: random_effects(edit rng, scale) }
   if rng.chance(0.3) {
     count = rng.between(1, max_options)
     free = rng.below(count)
     var options = List<Option>()
     for i in 0..count {
-      outcome = random_outcome(edit rng, "Outcome {i} of {text.lower_ascii()}")
+      outcome = random_outcome(edit rng, "Outcome {i} of {text.lower_ascii()}", scale)
       var option = Option { name: "O{i}", label: "Offer {i}.", outcome }
-      if i != free and rng.chance(0.5) { option.needs = CardId(rng.below(card_count)) }
+      if i != free and rng.chance(0.5) { option.needs = CardId(rng.below(scale.cards)) }
       options.push(option)
     }
 
@@ -60,35 +63,45 @@ pub fn random_face(edit rng: Rng, text: Str) -> Face {
   face
 }
 
-pub fn random_outcome(edit rng: Rng, text: Str) -> Outcome {
-  Outcome { lines: [text], effects: random_effects(edit rng) }
+pub fn random_outcome(edit rng: Rng, text: Str, scale: Scale = :full) -> Outcome {
+  Outcome { lines: [text], effects: random_effects(edit rng, scale) }
 }
 
-fn random_effects(edit rng: Rng) -> List<Effect> {
+fn random_effects(edit rng: Rng, scale: Scale) -> List<Effect> {
   var effects = List<Effect>()
-  while rng.chance(0.45) { effects.push(random_effect(edit rng)) }
+  while rng.chance(0.45) { effects.push(random_effect(edit rng, scale)) }
   effects
 }
 
-fn random_effect(edit rng: Rng) -> Effect {
+fn random_effect(edit rng: Rng, scale: Scale) -> Effect {
   match rng.below(6) {
-    0 => :draw(random_deck(edit rng))
-    1 => :open(random_envelope(edit rng))
-    2 => :discard(CardId(rng.below(card_count)))
-    3 => :destroy(CardId(rng.below(card_count)))
-    4 => :shuffle(random_deck(edit rng))
-    else => :reshuffle(random_deck(edit rng))
+    0 => :draw(random_deck(edit rng, scale))
+    1 => :open(random_envelope(edit rng, scale))
+    2 => :discard(CardId(rng.below(scale.cards)))
+    3 => :destroy(CardId(rng.below(scale.cards)))
+    4 => :shuffle(random_deck(edit rng, scale))
+    else => :reshuffle(random_deck(edit rng, scale))
   }
 }
 
 // Only a search names a card that hasn't been seen, or doesn't exist, as with typed moves.
-pub fn random_move(edit rng: Rng, board: Board) -> Move {
+pub fn random_move(edit rng: Rng, board: Board, scale: Scale = :full) -> Move {
+  random_move_among(edit rng, board, board.seen.keys(), scale)
+}
+
+// Now and then this names a hidden card, which players can't type, but which a move has to refuse.
+pub fn random_move_with_any_card(edit rng: Rng, board: Board, scale: Scale) -> Move {
+  if rng.chance(0.7) { return random_move(edit rng, board, scale) }
+  random_move_among(edit rng, board, List.filled_by(scale.cards, i => CardId(i)), scale)
+}
+
+fn random_move_among(edit rng: Rng, board: Board, cards: [CardId], scale: Scale) -> Move {
   if rng.chance(if board.waiting.is_empty() { 0.02 } else { 0.7 }) {
     return :choose("o{rng.below(max_options)}")
   }
 
-  (player, deck) = (PlayerId(rng.below(2)), random_deck(edit rng))
-  card = rng.choice(board.seen.keys()) else return :draw(player, deck, 1)
+  (player, deck) = (PlayerId(rng.below(2)), random_deck(edit rng, scale))
+  card = rng.choice(cards) else return :draw(player, deck, 1)
   count = if rng.chance(0.7) { 1 } else { rng.between(2, 5) }
   match rng.below(19) {
     0..=2 => :draw(player, deck, count)
@@ -100,10 +113,10 @@ pub fn random_move(edit rng: Rng, board: Board) -> Move {
     11 => if rng.chance(0.5) { :shuffle(deck) } else { :reshuffle(deck) }
     12 => :reshuffle(deck)
     13 => :search(player, deck, "c{Int(card)}")
-    14 => :search(player, deck, "c{rng.below(card_count + 6)}")
+    14 => :search(player, deck, "c{rng.below(scale.cards + 6)}")
     // These few names come up again and again. The last is no card's.
-    15..=17 => :search(player, deck, "c{rng.between(card_count - 2, card_count)}")
-    else => :open(player, random_envelope(edit rng))
+    15..=17 => :search(player, deck, "c{rng.between(scale.cards - 2, scale.cards)}")
+    else => :open(player, random_envelope(edit rng, scale))
   }
 }
 
@@ -125,6 +138,8 @@ pub fn line_for(setup: Setup, move: Move) -> Text {
   }
 }
 
-pub fn random_deck(edit rng: Rng) -> DeckId { DeckId(rng.below(deck_count)) }
+pub fn random_deck(edit rng: Rng, scale: Scale = :full) -> DeckId { DeckId(rng.below(scale.decks)) }
 
-fn random_envelope(edit rng: Rng) -> EnvelopeId { EnvelopeId(rng.below(envelope_count)) }
+fn random_envelope(edit rng: Rng, scale: Scale) -> EnvelopeId {
+  EnvelopeId(rng.below(scale.envelopes))
+}

@@ -1,11 +1,11 @@
 // The game as it would be played with paper cards, written from README.md and NOTES.md. Each pile
-// is a plain list. It shares no logic with the program, which the test below compares with it.
-import random
+// is a plain list. It shares no logic with the program, which the tests below compare with it.
+import random { Rng }
 import ./board { Board, Choice, End, Pile }
 import ./campaign { Campaign }
 import ./definitions { CardId, DeckId, Definitions, Effect, EnvelopeId, Face, OptionId, Source }
 import ./events { Event }
-import ./games { random_move, random_setup }
+import ./games { Scale, random_move, random_move_with_any_card, random_setup }
 import ./moves { Move }
 import ./refusals { Refusal }
 import ./setup { PlayerId }
@@ -219,6 +219,7 @@ fn Tabletop.lay(edit self, card: CardId, pile: Pile, event: Event, end: End = :t
 }
 
 fn Tabletop.slide(edit self, card: CardId, pile: Pile, end: End) {
+  expect @pile_of(card) is not :destroyed
   for _, edit cards in @piles { cards.retain(other => other != card) }
   edit cards = @piles.get_or_insert(pile, [])
   cards.insert(if end is :top { 0 } else { cards.size }, card)
@@ -241,23 +242,26 @@ fn Tabletop.compare(edit self, board: Board) {
 
   for pile, cards in @piles { expect board.cards_in(pile) == cards }
   for i, spot in board.spots { expect spot.is_face_up == @known.has(CardId(i)) }
-  expect board.opened == @opened and board.waiting == @queue and board.chosen == @chosen
+  expect board.seen == @seen and board.opened == @opened
+  expect board.waiting == @queue and board.chosen == @chosen
 }
 
 fn cards_drawn(events: [Event]) -> List<CardId> {
   events.filter_map(event => if event is :drew(_, card) { card } else { none })
 }
 
-test "moves and undo do what they would with paper cards" (seed: u32) {
+fn compare_game(seed: u32, scale: Scale, next_move: fn(edit Rng, Board) -> Move) {
   var rng = random.new(seed)
-  var campaign = Campaign.new(random_setup(edit rng), rng.bytes(32))
-  var tabletop = Tabletop(campaign.setup.definitions), undoable = List<Tabletop>()
+  var campaign = Campaign.new(random_setup(edit rng, scale), rng.bytes(32))
+  var tabletop = Tabletop(campaign.setup.definitions), undoable = List<(Campaign, Tabletop)>()
   for _ in 0..120 {
     tabletop.compare(campaign.board)
+    expect campaign.rewinds.size == undoable.size
     if rng.chance(0.15) {
-      if undoable.pop() is some(earlier) {
+      if undoable.pop() is some((earlier, earlier_tabletop)) {
         _ = campaign.undo()
-        tabletop = earlier
+        expect campaign == earlier
+        tabletop = earlier_tabletop
       } else {
         expect campaign.undo() fails _
       }
@@ -265,14 +269,25 @@ test "moves and undo do what they would with paper cards" (seed: u32) {
       continue
     }
 
-    move = random_move(edit rng, campaign.board)
+    move = next_move(edit rng, campaign.board)
     expect refusals.refusal(campaign.setup.definitions, campaign.board, move)
       == tabletop.refusal(move)
+    before = copy campaign
     campaign.play(move) catch _ { continue }
     turn = campaign.history[campaign.history.size - 1]
-    undoable.push(tabletop)
+    undoable.push((before, tabletop))
     tabletop.play(move, cards_drawn(turn.events))
     expect turn.events == tabletop.events and turn.is_revelation == tabletop.is_news
     if tabletop.is_news { undoable.clear() }
   }
+}
+
+test "moves and undo do what they would with paper cards" (seed: u32) {
+  compare_game(seed, :full, (edit rng, board) => random_move(edit rng, board))
+}
+
+test "a tiny game goes as it would with paper cards, even if a move names a hidden one" (
+  seed: u32,
+) {
+  compare_game(seed, :tiny, (edit rng, board) => random_move_with_any_card(edit rng, board, :tiny))
 }
