@@ -39,9 +39,7 @@ type Statement =
 data CardHeading { name: Text, title: Text, bound_for: (Destination, Text)? = none }
 
 pub fn parse(file: Str) -> Definitions fails Mistake {
-  all_lines = file.trim_prefix("\u{feff}").lines()
-  for index, line in all_lines { at_line(index + 1, () => check_comment(line)) }
-  lines = meaningful_lines(all_lines)
+  lines = check_and_drop_comments(file)
   (title_line_number, title_line) = lines.first()
     else fail Mistake { line_number: 1, problem: :no_title }
   title = at_line(title_line_number, () => parse_title(title_line))
@@ -69,24 +67,24 @@ pub fn parse(file: Str) -> Definitions fails Mistake {
   reader.definitions
 }
 
-fn is_comment(line: Str) -> Bool { unicode.trim(line).starts_with("#") }
-
-// A control character, such as a lone carriage return, could hide a line in a comment.
-fn check_comment(line: Str) {
-  if is_comment(line) {
-    check_printable(line[line.find_or_end('#')..].replace("\t", " "))
-  }
-}
-
-// The lines that aren't blank or comments, trimmed, each with its number.
-fn meaningful_lines(all_lines: [Str]) -> List<(Int, Str)> {
+// Returns the lines that aren't comments or blank, trimmed, each with its number.
+fn check_and_drop_comments(file: Str) -> List<(Int, Str)> {
   var lines = List<(Int, Str)>()
-  for index, untrimmed in all_lines {
+  for index, untrimmed in file.trim_prefix("\u{feff}").lines() {
     line = unicode.trim(untrimmed)
-    if not line.is_empty() and not is_comment(line) { lines.push((index + 1, line)) }
+    if line.starts_with("#") {
+      at_line(index + 1, () => check_comment(untrimmed))
+    } else if not line.is_empty() {
+      lines.push((index + 1, line))
+    }
   }
 
   lines
+}
+
+// A control character, such as a lone carriage return, could hide a line in the comment.
+fn check_comment(line: Str) {
+  check_printable(line[line.find_or_end('#')..].replace("\t", " "))
 }
 
 fn at_line<T>(line_number: Int, work: fn() -> T fails Problem) -> T {

@@ -28,14 +28,19 @@ pub table Flaw | was_once_allowed: Bool {
   invisible    | true
 }
 
-// The flaws that earlier builds allowed come last, so that they can't hide one of the others.
+// A flaw that earlier builds allowed is only returned if there's none that they didn't.
 pub fn card_flaw(name: Str) -> Flaw? {
   if name.is_empty() { return :empty }
   if is_this(name) { return :reserved }
-  if name.has(':') { return :colon }
-  if name.chars.any(char => char.is_unsafe_to_print()) { return :unprintable }
-  if name.chars.any(char => char.is_space()) { return :space }
-  if name.chars.any(is_invisible) { :invisible } else { none }
+  var flaw: Flaw? = none
+  for char in name.chars {
+    if char == ':' { return :colon }
+    if char.is_unsafe_to_print() { return :unprintable }
+    if char.is_space() { flaw = :space }
+    if is_invisible(char) { flaw = :invisible }
+  }
+
+  flaw
 }
 
 // Word processors leave these in words, where players can neither see nor type them.
