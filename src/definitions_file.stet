@@ -188,7 +188,7 @@ fn Reader.define(edit self, statement: Statement) {
       @definitions.envelopes.push(envelope)
     }
     :card(heading) => {
-      @card = @card_named(heading.name)
+      @card = CardId(@definitions.cards.size)
       @definitions.cards.push(@new_card(heading))
     }
     :option(name, label, needs) => @add_option(name, label, needs)
