@@ -212,3 +212,24 @@ test "effects chain, mistakes are refused and [odd] is typed as it's printed, ov
       == CommandResult { stdout: "The Cellar has 3 decks, 2 envelopes and 7 cards.\n" }
   })
 }
+
+const readme: [u8] = embed "../../README.md"
+
+test "the evening in README.md runs as shown" with scenarios {
+  evening = readme.utf8_lossy().split_text("```\n").get(1) else panic("README.md has an evening")
+  var typed = "", shown = ""
+  for line in evening.lines() {
+    if line.cut_text("> ") is (prompt, some(command)) {
+      typed.add("{command}\n")
+      shown.add("{prompt}> ")
+    } else {
+      shown.add("{line}\n")
+    }
+  }
+
+  on_machine(() => {
+    expect run_command("new lighthouse.txt tmp/evenings Ann Bo").exit_code == 0
+    expect run_command("play tmp/evenings", input: typed, has_terminal: true)
+      == CommandResult { stdout: shown }
+  })
+}
