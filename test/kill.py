@@ -8,7 +8,7 @@ import subprocess
 import time
 
 PROGRAM = os.environ["PROGRAM"]
-MISSED = "You may have missed this. Type ok once everyone has read it.\n"
+RESTART_BANNER = "You may have missed this. Type ok once everyone has read it.\n"
 # Every move here is a revelation, whose consequences include a shuffle.
 MOVES = ["draw ann events\n"] * 150
 
@@ -38,7 +38,7 @@ def reveals_and_count(restart):
     found = re.search(r"Your last move was number (\d+)", restart)
     if not found:
         return "", 0
-    return restart[: found.start()].split(MISSED)[1], int(found.group(1))
+    return restart[: found.start()].split(RESTART_BANNER)[1], int(found.group(1))
 
 
 with open("file.txt", "w") as file:
