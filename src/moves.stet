@@ -132,6 +132,9 @@ fn search(
   deck: DeckId,
   name: Str,
 ) -> List<Event> {
+  proved require board.is_sorted_out(definitions)
+  claim is_lawful(definitions, old board, board, result, answered: 0)
+
   if definitions.find_card(board.cards_in(:deck(deck)), name) is some(card) {
     board.put(card, :hand(player))
     [:found_by_search(player, card)]
